@@ -1,0 +1,46 @@
+// Who comes to the stall, and how each of them eats.
+import ./shell { Fill, Slowness }
+
+pub type PlateSize = Int where 3 <= it <= 8
+pub type Appetite = Int where 1 <= it <= 4
+
+// - `plate_size` is how many shells they have to a plate.
+// - `appetite` is the most plates that they'll eat.
+// - `patience` is how long they'll wait with an empty mouth.
+// - `standard` is the mark that a plate needs for them to want another.
+pub table Kind | plate_size: PlateSize | appetite: Appetite | slowness: Slowness | patience: Int
+    | standard: Fill {
+  child       | 3 | 2 | 120 | 4500 | 50
+  student     | 5 | 3 | 80  | 5000 | 60
+  commuter    | 4 | 2 | 75  | 3600 | 65
+  auntie      | 5 | 2 | 110 | 5000 | 80
+  grandfather | 3 | 2 | 200 | 7000 | 55
+  wrestler    | 6 | 3 | 60  | 5000 | 75
+}
+
+pub table Person | title: Str | kind: Kind {
+  pinky          | "Pinky"    | :child
+  chintu         | "Chintu"   | :child
+  tara           | "Tara"     | :child
+  golu           | "Golu"     | :child
+  zoya           | "Zoya"     | :student
+  kabir          | "Kabir"    | :student
+  ananya         | "Ananya"   | :student
+  rohan          | "Rohan"    | :student
+  neel           | "Neel"     | :student
+  imran          | "Imran"    | :commuter
+  priya          | "Priya"    | :commuter
+  joseph         | "Joseph"   | :commuter
+  kavya          | "Kavya"    | :commuter
+  vikram         | "Vikram"   | :commuter
+  meena          | "Meena"    | :auntie
+  farida         | "Farida"   | :auntie
+  lata           | "Lata"     | :auntie
+  usha           | "Usha"     | :auntie
+  dadaji         | "Dadaji"   | :grandfather
+  nanaji         | "Nanaji"   | :grandfather
+  gurdeep        | "Gurdeep"  | :grandfather
+  bheem          | "Bheem"    | :wrestler
+  sultan         | "Sultan"   | :wrestler
+  dara           | "Dara"     | :wrestler
+}

@@ -1,0 +1,64 @@
+// A plate is a run of shells that someone has ordered. How it went decides their tip, and whether
+// they ask for another.
+import ./people { Kind }
+import ./shell { Fill }
+
+// What a soggy shell or a missed turn takes off a plate's mark.
+pub const mishap_penalty = 15
+
+pub type Mark = Int where 0 <= it <= 100
+
+pub data Plate { eaten: Int = 0, total_fill: Int = 0, mishaps: Int = 0 }
+  where eaten >= 0 and 0 <= total_fill <= 100 * eaten and mishaps >= 0
+
+pub fn Plate.with_bite(self, fill: Fill) -> Plate {
+  Plate { eaten: @eaten + 1, total_fill: @total_fill + fill, mishaps: @mishaps }
+}
+
+pub fn Plate.with_mishaps(self, count: Size) -> Plate {
+  Plate { eaten: @eaten, total_fill: @total_fill, mishaps: @mishaps + count }
+}
+
+// How much the plate has pleased so far: its average fill, less its mishaps.
+pub fn Plate.mark(self) -> Mark {
+  if @eaten == 0 { return 0 }
+  max(@total_fill / @eaten - mishap_penalty * @mishaps, 0)
+}
+
+pub fn Plate.pleases(self, kind: Kind) -> Bool {
+  // Even brimming shells can't make up for four mishaps, and a flawless plate pleases anybody.
+  claim if @mishaps >= 4 or @eaten == 0 { not result }
+  claim if @mishaps == 0 and @eaten > 0 { result == (@total_fill >= kind.standard * @eaten) }
+
+  @mark() >= kind.standard
+}
+
+// In rupees, before the round multiplies it.
+pub fn Plate.tip(self, kind: Kind) -> Int {
+  claim (result > 0) == @pleases(kind)
+  claim 0 <= result <= 6
+
+  if @pleases(kind) { 1 + (@mark() - 50) / 10 } else { 0 }
+}
+
+pub type Farewell = full | unimpressed | closing_time | fed_up
+pub type Verdict = another | leave(Farewell)
+
+// What someone does when they've finished their plate number `plates`.
+pub fn Plate.verdict(self, kind: Kind, plates: Int, is_open: Bool) -> Verdict {
+  claim (result == :another) == (@pleases(kind) and plates < kind.appetite and is_open)
+  claim result != :leave(:fed_up)
+
+  if not @pleases(kind) { return :leave(:unimpressed) }
+  if plates >= kind.appetite { return :leave(:full) }
+  if is_open { :another } else { :leave(:closing_time) }
+}
+
+// Serving someone better never costs the vendor a second plate or a tip.
+pub proof fn better_plates_please_more(worse: Plate, better: Plate, kind: Kind) {
+  require better.eaten == worse.eaten
+  require better.total_fill >= worse.total_fill and better.mishaps <= worse.mishaps
+  claim better.mark() >= worse.mark()
+  claim better.tip(kind) >= worse.tip(kind)
+  claim if worse.pleases(kind) { better.pleases(kind) }
+}
