@@ -1,0 +1,150 @@
+// One person at the stall. A shell that's served to them waits in their bowl until their mouth is
+// free, and is then either eaten or has already collapsed.
+import ./happening { Happening }
+import ./people { Kind, Person }
+import ./plate { Farewell, Plate }
+import ./shell { Shell, swallow_time }
+
+// The first shell of a plate may be a whole lap away, so people wait this much longer for it.
+pub const extra_patience = 5000
+
+// Someone who has only just swallowed doesn't mind being skipped.
+pub const snub_grace = 500
+
+pub type Customer {
+  pub readonly person: Person,
+  pub readonly plates: Int = 1,
+  pub readonly plate: Plate = Plate {},
+  pub readonly bowl: List<Shell> = [],
+  pub readonly served: Int = 0,
+  pub readonly eaten: Int = 0,
+  pub readonly wasted: Int = 0,
+  pub readonly tip: Int = 0,
+  pub readonly bit_at: Int,
+  pub readonly free_at: Int,
+  pub readonly gives_up_at: Int,
+  pub readonly farewell: Farewell? = none,
+}
+  // Every shell that they were served has been eaten, has collapsed or is still in the bowl.
+  claim @served == @eaten + @wasted + @bowl.size and @wasted >= 0
+  // Nobody gets more than they ordered, or orders more than they have room for.
+  claim @plate.eaten + @bowl.size <= @person.kind.plate_size
+  claim 1 <= @plates <= @person.kind.appetite
+  claim @eaten == (@plates - 1) * @person.kind.plate_size + @plate.eaten
+
+pub fn Customer.new(person: Person, now: Int) -> Customer {
+  gives_up_at = now + person.kind.patience + extra_patience
+  Customer { person, bit_at: now, free_at: now, gives_up_at }
+}
+
+pub fn Customer.kind(self) -> Kind { @person.kind }
+
+pub fn Customer.shells_to_come(self) -> Int { @kind().plate_size - @plate.eaten - @bowl.size }
+
+pub fn Customer.wants_shell(self) -> Bool { @shells_to_come() > 0 }
+
+pub fn Customer.is_chewing(self, now: Int) -> Bool { now < @free_at }
+
+pub fn Customer.minds_skip(self, now: Int) -> Bool {
+  claim if @is_chewing(now) or not @bowl.is_empty() { not result }
+
+  @bowl.is_empty() and now >= @free_at + snub_grace
+}
+
+pub fn Customer.receive(edit self, shell: Shell) {
+  require @wants_shell()
+  claim @bowl == old @bowl + [shell] and @eaten == old @eaten
+
+  @bowl.push(shell)
+  @served += 1
+}
+
+pub fn Customer.skip(edit self, now: Int) -> Happening {
+  if not @minds_skip(now) { return :skipped }
+  @plate = @plate.with_mishaps(1)
+  :mishap(:snubbed)
+}
+
+// What a customer needs to know about the stall, at one instant.
+pub data Service { now: Int, is_open: Bool = true, tip_rate: Int = 1, is_pouring: Bool = false }
+
+// Does whatever is due at this instant. `is_pouring` is true if the shell in the vendor's hand is
+// for this customer, who won't walk away from it.
+pub fn Customer.advance(edit self, service: Service) -> List<Happening> {
+  // A shell counts as eaten only if it was in the bowl and crisp, and their mouth was free.
+  spec crisp = old @bowl.filter(shell => shell.is_crisp(service.now))
+  spec can_bite = not crisp.is_empty() and not old @is_chewing(service.now)
+  claim @eaten == old @eaten + (if can_bite { 1 } else { 0 })
+  claim @bowl == (if can_bite { crisp[1..] } else { crisp[..] })
+  claim if can_bite {
+    @free_at == service.now + swallow_time(crisp[0].fill, @kind().slowness)
+  }
+
+  claim @served == old @served and @person == old @person
+
+  // They order another plate exactly when they've swallowed the whole of one that pleased them,
+  // and have room for more while the stall is open.
+  spec kind = old @kind()
+  spec is_finished = old @plate.eaten == kind.plate_size and not old @is_chewing(service.now)
+  spec is_keen = old @plate.pleases(kind) and old @plates < kind.appetite
+  claim @plates == old @plates + (if is_finished and is_keen and service.is_open { 1 } else { 0 })
+
+  // Nobody leaves in the middle of a plate, unless they've waited too long with nothing on its way.
+  claim if @farewell != old @farewell and not is_finished {
+    service.now >= @gives_up_at and @bowl.is_empty() and not service.is_pouring
+  }
+
+  var happenings = List<Happening>()
+  for _ in 0..@drop_collapsed(service.now) { happenings.push(:mishap(:soggy)) }
+  if @is_chewing(service.now) { return happenings }
+
+  if not @bowl.is_empty() {
+    happenings.push(@bite(service.now))
+  } else if not @wants_shell() {
+    happenings.push(@finish_plate(service))
+  } else if service.now >= @gives_up_at and not service.is_pouring {
+    @farewell = :fed_up
+    happenings.push(:mishap(:walked_off))
+  }
+
+  happenings
+}
+
+fn Customer.drop_collapsed(edit self, now: Int) -> Size {
+  before = @bowl.size
+  @bowl.retain(shell => shell.is_crisp(now))
+  collapsed = before - @bowl.size
+  @wasted += collapsed
+  @plate = @plate.with_mishaps(collapsed)
+  collapsed
+}
+
+fn Customer.bite(edit self, now: Int) -> Happening {
+  require not @bowl.is_empty()
+
+  shell = @bowl.remove(0)
+  @eaten += 1
+  @plate = @plate.with_bite(shell.fill)
+  @bit_at = now
+  @free_at = now + swallow_time(shell.fill, @kind().slowness)
+  @gives_up_at = @free_at + @kind().patience
+  :ate(shell.fill)
+}
+
+fn Customer.finish_plate(edit self, service: Service) -> Happening {
+  require @plate.eaten == @kind().plate_size
+
+  tip = @plate.tip(@kind()) * service.tip_rate
+  verdict = @plate.verdict(@kind(), @plates, service.is_open)
+  @tip += tip
+  match verdict {
+    :another => {
+      @plates += 1
+      @plate = Plate {}
+      @gives_up_at += extra_patience
+    }
+    :leave(farewell) => @farewell = farewell
+  }
+
+  :finished(verdict, tip)
+}
