@@ -1,0 +1,168 @@
+// The places round the stall, whose turn it is, and the bills of those who have gone.
+import ./bill { Bill }
+import ./customer { Customer, Service }
+import ./happening { Happening }
+import ./people { Person }
+import ./shell { Shell }
+
+pub const place_count = 6
+
+// Places are numbered clockwise.
+pub type Place = Int where 0 <= it < place_count
+
+pub data Event { at: Int, place: Place, person: Person, what: Happening }
+
+pub type Circle {
+  pub readonly places: List<Customer?>,
+  pub readonly turn: Place = 0,
+  pub readonly bills: List<Bill> = [],
+  pub readonly served: Int = 0,
+}
+  claim @places.size == place_count
+  // Anyone who has said goodbye has gone.
+  claim every guest in @places { guest?.farewell is none }
+  // The turn is never with nobody while somebody wants a shell.
+  claim wants_shell(@places[@turn]) or every guest in @places { not wants_shell(guest) }
+  // Each shell that was served belongs to one person who's here, or is on one bill.
+  claim @served == @places.sum(served_to) + @bills.sum(bill => bill.eaten + bill.wasted)
+
+pub fn Circle.new() -> Circle { Circle { places: List.filled(place_count, none) } }
+
+pub fn wants_shell(guest: Customer?) -> Bool { guest is some(customer) and customer.wants_shell() }
+
+spec fn served_to(guest: Customer?) -> Int { guest?.served else 0 }
+
+// How many places clockwise `to` is. Getting back to the same place takes a whole lap.
+spec fn distance(from: Place, to: Int) -> Int {
+  if to > from { to - from } else { to - from + place_count }
+}
+
+// Whether going from `from` to `to` passes over nobody who wants a shell.
+pub spec fn is_next(places: [Customer?], from: Place, to: Place) -> Bool {
+  every place, guest in places {
+    if wants_shell(guest) {
+      wants_shell(places[to]) and distance(from, to) <= distance(from, place)
+    }
+  }
+}
+
+fn next_after(places: [Customer?], from: Place) -> Place {
+  require places.size == place_count
+  claim is_next(places, from, result)
+
+  for step in 1..place_count {
+    place = (from + step) % place_count
+    if wants_shell(places[place]) { return place }
+  }
+
+  from
+}
+
+// The turn stays where it is for as long as that person wants a shell.
+fn settled(places: [Customer?], turn: Place) -> Place {
+  require places.size == place_count
+
+  if wants_shell(places[turn]) { turn } else { next_after(places, turn) }
+}
+
+pub fn Circle.has_taker(self) -> Bool { wants_shell(@places[@turn]) }
+
+pub fn Circle.next_turn(self) -> Place { next_after(@places, @turn) }
+
+pub fn Circle.is_empty(self) -> Bool { @places.all(guest => guest is none) }
+
+// The first empty place, going clockwise from `favorite`.
+pub fn Circle.free_place(self, favorite: Place) -> Place? {
+  claim if result is some(place) { @places[place] is none }
+
+  for step in 0..place_count {
+    place = (favorite + step) % place_count
+    if @places[place] is none { return place }
+  }
+
+  none
+}
+
+pub fn Circle.join(edit self, person: Person, place: Place, now: Int) -> Event {
+  require @places[place] is none
+
+  // A newcomer never takes the turn from someone who's waiting.
+  claim if old @has_taker() { @turn == old @turn and @has_taker() }
+
+  @places[place] = Customer(person, now)
+  @turn = settled(@places, @turn)
+  Event { at: now, place, person, what: :arrived }
+}
+
+pub fn Circle.serve(edit self, shell: Shell, now: Int) -> Event {
+  require @has_taker()
+  claim is_next(@places, old @turn, @turn)
+  claim served_to(@places[old @turn]) == served_to(old @places[old @turn]) + 1
+  claim every place in 0..place_count { place == old @turn or @places[place] == old @places[place] }
+
+  edit customer = @places[@turn] else panic("the turn is with a customer")
+  customer.receive(shell)
+  event = Event { at: now, place: @turn, person: customer.person, what: :served(shell.fill) }
+  @served += 1
+  @turn = next_after(@places, @turn)
+  event
+}
+
+pub fn Circle.skip(edit self, now: Int) -> Event {
+  require @has_taker()
+  claim is_next(@places, old @turn, @turn) and @served == old @served
+
+  edit customer = @places[@turn] else panic("the turn is with a customer")
+  what = customer.skip(now)
+  event = Event { at: now, place: @turn, person: customer.person, what }
+  @turn = next_after(@places, @turn)
+  event
+}
+
+// Lets everyone do what's due at this instant.
+pub fn Circle.advance(edit self, service: Service) -> List<Event> {
+  claim @turn == old @turn or not wants_shell(@places[old @turn])
+  claim @turn == old @turn or is_next(@places, old @turn, @turn)
+  claim if service.is_pouring and old @has_taker() { @turn == old @turn and @has_taker() }
+  claim @served == old @served
+
+  var events = List<Event>()
+  for place in 0..place_count {
+    is_pouring = service.is_pouring and place == @turn
+    events.append(
+      attend(edit @places[place], place, Service { ..service, is_pouring }, edit @bills)
+    )
+  }
+
+  @turn = settled(@places, @turn)
+  events
+}
+
+fn attend(
+  edit guest: Customer?,
+  place: Place,
+  service: Service,
+  edit bills: List<Bill>,
+) -> List<Event> {
+  proved require guest?.farewell is none
+
+  // There's one new bill if they leave, which is for all that they ate, and otherwise there's none.
+  claim if old guest is some(before) and guest is none {
+    bills.size == old bills.size + 1
+      and bills[..old bills.size] == old bills
+      and bills[old bills.size].person == before.person
+      and bills[old bills.size].eaten == before.eaten
+  } else {
+    bills == old bills
+  }
+
+  edit customer = guest else return []
+  happenings = customer.advance(service)
+  events = happenings.map(what => Event { at: service.now, place, person: customer.person, what })
+  if customer.farewell is some(farewell) {
+    bills.push(Bill.of(customer, farewell))
+    guest = none
+  }
+
+  events
+}
