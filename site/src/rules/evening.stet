@@ -1,0 +1,47 @@
+// The three evenings that can be played, and who turns up when.
+import random
+import ./circle { Place, place_count }
+import ./people { Person }
+
+// The stall is open from seven until nine, and a minute of that passes in a second.
+pub const closing_time = 120_000
+
+const first_arrivals = [0, 1500, 6000]
+const rush_start = 10_000.0
+const rush_end = 112_000.0
+
+// `crowd` is the most people who stand in the circle at once. The rest wait in line.
+pub table Evening | title: Str      | guests: Int | crowd: Int {
+  tuesday         | "Quiet Tuesday" | 10          | 4
+  friday          | "Friday Market" | 13          | 5
+  diwali          | "Diwali Night"  | 17          | 6
+}
+
+pub data Guest { person: Person, arrives_at: Int, favorite: Place }
+
+// Everyone who'll come, in order. The same seed gives the same evening.
+pub fn Evening.guest_list(self, seed: Int) -> List<Guest> {
+  var rng = random.new(seed)
+  people = rng.sample(Person.all, @guests)
+  var guests = List<Guest>()
+  for index, person in people {
+    arrives_at = first_arrivals.get(index) else rush_time(
+      (F64(index - first_arrivals.size) + rng.float()) / F64(@guests - first_arrivals.size)
+    )
+    guests.push(Guest { person, arrives_at, favorite: rng.below(place_count) })
+  }
+
+  guests
+}
+
+// When this share of the rush has arrived. People come fastest in the middle of the evening.
+fn rush_time(share: F64) -> Int {
+  offset = share - 0.5
+  eased = 0.5 + 0.7 * offset + 1.2 * offset * offset * offset
+  (rush_start + eased * (rush_end - rush_start)).to_int_clamped(0, closing_time)
+}
+
+pub fn clock_text(now: Int) -> Text {
+  minutes = now / 1000
+  "{7 + minutes / 60}:{(minutes % 60).zero_pad(2)} pm"
+}
