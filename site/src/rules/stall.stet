@@ -1,0 +1,123 @@
+// A whole evening at the stall. The player can only press, release or put a shell down, and
+// everything else comes from time passing.
+import ./circle { Circle, Event, is_next }
+import ./customer { Service }
+import ./evening { Evening, Guest, closing_time }
+import ./round { Round }
+import ./shell { Shell, poured, tap_time }
+
+// Time moves in steps of this size, so an evening goes the same way at any frame rate.
+pub const tick = 10
+
+pub type Stall {
+  pub readonly evening: Evening,
+  pub readonly to_come: List<Guest>,
+  pub readonly now: Int = 0,
+  pub readonly circle: Circle = Circle(),
+  pub readonly pressed_at: Int? = none,
+  pub readonly round: Round = Round {},
+  pub readonly diary: List<Event> = [],
+}
+  // A shell in the hand is always for somebody, and hasn't collapsed.
+  claim if @pressed_at is some(since) {
+    since <= @now and @circle.has_taker() and poured(since, @now).is_crisp(@now)
+  }
+
+pub fn Stall.new(evening: Evening, guests: List<Guest>) -> Stall {
+  Stall { evening, to_come: guests }
+}
+
+pub fn Stall.is_open(self) -> Bool { @now < closing_time }
+
+// Those who are in the circle at closing time may finish their plates.
+pub fn Stall.is_over(self) -> Bool { not @is_open() and @circle.is_empty() }
+
+pub fn Stall.in_hand(self) -> Shell? { poured(try @pressed_at, @now) }
+
+// How many people have arrived and are waiting for a place.
+pub fn Stall.line_length(self) -> Int {
+  if @is_open() { @to_come.count(guest => guest.arrives_at <= @now) } else { 0 }
+}
+
+pub fn Stall.billed(self) -> Int {
+  claim result == 5 * @circle.bills.sum(bill => bill.eaten)
+
+  @circle.bills.sum(bill => bill.amount)
+}
+
+pub fn Stall.tips(self) -> Int { @circle.bills.sum(bill => bill.tip) }
+
+pub fn Stall.takings(self) -> Int { @billed() + @tips() }
+
+pub fn Stall.press(edit self) {
+  claim identical(self, Stall { ..old self, pressed_at: @pressed_at })
+
+  if @pressed_at is none and @circle.has_taker() { @pressed_at = @now }
+}
+
+// Serves the shell in the hand or, after a tap, skips whoever's turn it is.
+pub fn Stall.release(edit self) {
+  spec is_hold = old @pressed_at is some(since) and old @now - since >= tap_time
+  claim @circle.served == old @circle.served + (if is_hold { 1 } else { 0 })
+  claim if old @pressed_at is none {
+    identical(self, old self)
+  } else {
+    is_next(@circle.places, old @circle.turn, @circle.turn)
+  }
+
+  since = @pressed_at.take() else return
+  event = if @now - since < tap_time {
+    @circle.skip(@now)
+  } else {
+    @circle.serve(poured(since, @now), @now)
+  }
+
+  @note(event)
+}
+
+// Gives up the shell in the hand, without serving or skipping anybody.
+pub fn Stall.put_down(edit self) { @pressed_at = none }
+
+pub fn Stall.advance_to(edit self, time: Int) {
+  while @now + tick <= time and not @is_over() { @step() }
+}
+
+fn Stall.step(edit self) {
+  // Time alone serves nobody, and never changes who a shell in the hand is for.
+  claim @circle.served == old @circle.served
+  claim if @pressed_at is not none { @circle.turn == old @circle.turn }
+
+  next = @now + tick
+  has_burst = @pressed_at is some(since) and not poured(since, next).is_crisp(next)
+  if has_burst { @pressed_at = none }
+  @now = next
+  if has_burst { @note_burst() }
+
+  service = Service {
+    now: @now,
+    is_open: @is_open(),
+    tip_rate: @round.tip_rate(),
+    is_pouring: @pressed_at is not none,
+  }
+
+  for event in @circle.advance(service) { @note(event) }
+  @admit_guest()
+}
+
+fn Stall.note_burst(edit self) {
+  customer = @circle.places[@circle.turn] else return
+  @note(Event { at: @now, place: @circle.turn, person: customer.person, what: :mishap(:burst) })
+}
+
+fn Stall.admit_guest(edit self) {
+  if @line_length() == 0 { return }
+  if @circle.places.count(guest => guest is not none) >= @evening.crowd { return }
+  place = @circle.free_place(@to_come[0].favorite) else return
+  guest = @to_come.remove(0)
+  @note(@circle.join(guest.person, place, @now))
+}
+
+fn Stall.note(edit self, event: Event) {
+  @round = @round.after(event.what)
+  @diary.push(event)
+}
