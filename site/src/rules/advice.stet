@@ -1,0 +1,49 @@
+// What the page tells the player about the person whose turn it is.
+import ./customer { Customer }
+import ./shell { Shell, pour_time, swallow_time }
+import ./stall { Stall, tick }
+
+// Whether this shell, if it were served now, would collapse before they got to it.
+pub fn would_go_soggy(customer: Customer, shell: Shell, now: Int) -> Bool {
+  var next_bite = max(next_tick(customer.free_at), now + tick)
+  for ahead in customer.bowl {
+    if ahead.is_crisp(next_bite) {
+      next_bite = next_tick(next_bite + swallow_time(ahead.fill, customer.kind().slowness))
+    }
+  }
+
+  not shell.is_crisp(next_bite)
+}
+
+fn next_tick(time: Int) -> Int { time.ceil_div(tick) * tick }
+
+pub type Advice =
+  | nobody
+  | ready
+  | nearly_ready
+  | chewing
+  | too_thin
+  | good
+  | would_spoil
+  | about_to_burst
+
+pub fn advice_for(stall: Stall) -> Advice {
+  if not stall.circle.has_taker() { return :nobody }
+  customer = stall.circle.places[stall.circle.turn] else panic("the turn is with a customer")
+  shell = stall.in_hand() else return before_pouring(customer, stall.now)
+  if would_go_soggy(customer, shell, stall.now) { return :would_spoil }
+  if shell.fill == 100 { return :about_to_burst }
+  if shell.fill < customer.kind().standard { :too_thin } else { :good }
+}
+
+// It's time to start once a shell that's poured to their liking would last.
+fn before_pouring(customer: Customer, now: Int) -> Advice {
+  if not customer.is_chewing(now) and customer.bowl.is_empty() { return :ready }
+  fill = customer.kind().standard
+  filled_at = now + fill * pour_time / 100
+  if would_go_soggy(customer, Shell { fill, filled_at }, filled_at) {
+    :chewing
+  } else {
+    :nearly_ready
+  }
+}

@@ -1,0 +1,55 @@
+import ./evening { Guest }
+import ./people { Person }
+import ./stall { hold, pass }
+
+fn alone(person: Person) -> Stall {
+  var stall = Stall(:tuesday, [Guest { person, arrives_at: 0, favorite: 0 }])
+  pass(edit stall, 10)
+  stall
+}
+
+test "the advice follows a shell as it fills, and then the person as they chew" {
+  expect advice_for(Stall(:tuesday, [])) == :nobody
+  var stall = alone(:meena)
+  expect advice_for(stall) == :ready
+  stall.press()
+  pass(edit stall, 950)
+  expect advice_for(stall) == :too_thin
+  pass(edit stall, 10)
+  expect advice_for(stall) == :good
+  pass(edit stall, 240)
+  expect advice_for(stall) == :about_to_burst
+  stall.release()
+  pass(edit stall, 100)
+  expect advice_for(stall) == :chewing
+  stall.press()
+  pass(edit stall, 600)
+  expect advice_for(stall) == :would_spoil
+  stall.put_down()
+  pass(edit stall, 1500)
+  expect advice_for(stall) == :nearly_ready
+}
+
+type Gap = Int where 0 <= it <= 3000
+type Hold = Int where 200 <= it < 1800
+
+test "the forecast is right about every shell, whatever is already in the bowl" (
+  person: Person,
+  presses: List<(Gap, Hold)>,
+) {
+  var stall = alone(person)
+  var forecast_losses = 0
+  for (gap, length) in presses {
+    pass(edit stall, gap)
+    stall.press()
+    pass(edit stall, length)
+    if stall.in_hand() is some(shell) and stall.circle.places[0] is some(customer) {
+      if would_go_soggy(customer, shell, stall.now) { forecast_losses += 1 }
+    }
+
+    stall.release()
+  }
+
+  pass(edit stall, 30_000)
+  expect stall.diary.count(event => event.what == :mishap(:soggy)) == forecast_losses
+}
