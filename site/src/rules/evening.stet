@@ -1,20 +1,20 @@
 // The three evenings that can be played, and who turns up when.
 import random
 import ./circle { Place, place_count }
-import ./people { Person }
+import ./people { Kind, Person }
 
 // The stall is open from seven until nine, and a minute of that passes in a second.
 pub const closing_time = 120_000
 
-const first_arrivals = [0, 1500, 6000]
+const first_arrivals = [0, 1500, 4000]
 const rush_start = 10_000.0
 const rush_end = 112_000.0
 
 // `crowd` is the most people who stand in the circle at once. The rest wait in line.
 pub table Evening | title: Str      | guests: Int | crowd: Int {
-  tuesday         | "Quiet Tuesday" | 10          | 4
-  friday          | "Friday Market" | 13          | 5
-  diwali          | "Diwali Night"  | 17          | 6
+  tuesday         | "Quiet Tuesday" | 11          | 4
+  friday          | "Friday Market" | 15          | 5
+  diwali          | "Diwali Night"  | 20          | 6
 }
 
 pub data Guest { person: Person, arrives_at: Int, favorite: Place }
@@ -22,9 +22,9 @@ pub data Guest { person: Person, arrives_at: Int, favorite: Place }
 // Everyone who'll come, in order. The same seed gives the same evening.
 pub fn Evening.guest_list(self, seed: Int) -> List<Guest> {
   var rng = random.new(seed)
-  people = rng.sample(Person.all, @guests)
+  people = mixed_crowd(edit rng)
   var guests = List<Guest>()
-  for index, person in people {
+  for index, person in people[..@guests] {
     arrives_at = first_arrivals.get(index) else rush_time(
       (F64(index - first_arrivals.size) + rng.float()) / F64(@guests - first_arrivals.size)
     )
@@ -32,6 +32,19 @@ pub fn Evening.guest_list(self, seed: Int) -> List<Guest> {
   }
 
   guests
+}
+
+// Each six in a row have one of every kind, so slow eaters always share the circle with quick ones.
+fn mixed_crowd(edit rng: random.Rng) -> List<Person> {
+  var left = rng.sample(Person.all, Person.all.size)
+  var crowd = List<Person>()
+  while not left.is_empty() {
+    for kind in rng.sample(Kind.all, Kind.all.size) {
+      if left.find_where(person => person.kind == kind) is some(at) { crowd.push(left.remove(at)) }
+    }
+  }
+
+  crowd
 }
 
 // When this share of the rush has arrived. People come fastest in the middle of the evening.

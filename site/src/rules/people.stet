@@ -10,12 +10,12 @@ pub type Appetite = Int where 1 <= it <= 4
 // - `standard` is the mark that a plate needs for them to want another.
 pub table Kind | plate_size: PlateSize | appetite: Appetite | slowness: Slowness | patience: Int
     | standard: Fill {
-  child       | 3 | 2 | 120 | 4500 | 50
-  student     | 5 | 3 | 80  | 5000 | 60
-  commuter    | 4 | 2 | 75  | 3600 | 65
-  auntie      | 5 | 2 | 110 | 5000 | 80
-  grandfather | 3 | 2 | 200 | 7000 | 55
-  wrestler    | 6 | 3 | 60  | 5000 | 75
+  child       | 3 | 2 | 150 | 5000 | 50
+  student     | 5 | 3 | 85  | 4500 | 60
+  commuter    | 4 | 2 | 75  | 3400 | 65
+  auntie      | 4 | 2 | 180 | 6000 | 80
+  grandfather | 3 | 2 | 270 | 8000 | 55
+  wrestler    | 6 | 3 | 60  | 4600 | 75
 }
 
 pub table Person | title: Str | kind: Kind {
@@ -27,12 +27,10 @@ pub table Person | title: Str | kind: Kind {
   kabir          | "Kabir"    | :student
   ananya         | "Ananya"   | :student
   rohan          | "Rohan"    | :student
-  neel           | "Neel"     | :student
   imran          | "Imran"    | :commuter
   priya          | "Priya"    | :commuter
   joseph         | "Joseph"   | :commuter
   kavya          | "Kavya"    | :commuter
-  vikram         | "Vikram"   | :commuter
   meena          | "Meena"    | :auntie
   farida         | "Farida"   | :auntie
   lata           | "Lata"     | :auntie
@@ -40,6 +38,8 @@ pub table Person | title: Str | kind: Kind {
   dadaji         | "Dadaji"   | :grandfather
   nanaji         | "Nanaji"   | :grandfather
   gurdeep        | "Gurdeep"  | :grandfather
+  yusuf          | "Yusuf"    | :grandfather
+  geeta          | "Geeta"    | :wrestler
   bheem          | "Bheem"    | :wrestler
   sultan         | "Sultan"   | :wrestler
   dara           | "Dara"     | :wrestler

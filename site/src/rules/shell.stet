@@ -11,7 +11,7 @@ pub const pour_time = 1200
 pub type Fill = Int where 0 <= it <= 100
 
 // How long someone takes to swallow, in percent of the usual time.
-pub type Slowness = Int where 50 <= it <= 200
+pub type Slowness = Int where 50 <= it <= 300
 
 pub data Shell { fill: Fill, filled_at: Int }
 

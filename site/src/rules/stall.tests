@@ -52,7 +52,7 @@ test "pressing again doesn't start the shell over, and putting it down serves no
 test "a fifth person waits in line on Tuesday, until somebody leaves" {
   var stall = stall_with([:zoya, :imran, :meena, :dadaji, :bheem])
   expect stall.line_length() == 1
-  stall.advance_to(8620)
+  stall.advance_to(8420)
   expect stall.line_length() == 0 and stall.circle.places[1]?.person == :bheem
 }
 

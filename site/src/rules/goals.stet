@@ -1,0 +1,32 @@
+// What an evening came to, and the three stars that it can earn.
+import ./evening { Evening }
+import ./stall { Stall }
+
+pub type Goal = takings | round | seconds
+
+pub data Score { takings: Int = 0, round: Int = 0, seconds: Int = 0 }
+
+pub table targets(evening: Evening) -> Score {
+  :tuesday => Score { takings: 500, round: 25, seconds: 6 }
+  :friday  => Score { takings: 650, round: 40, seconds: 8 }
+  :diwali  => Score { takings: 750, round: 50, seconds: 10 }
+}
+
+pub fn Score.of(stall: Stall) -> Score {
+  seconds = stall.diary.count(event => event.what is :finished(:another, _))
+  Score { takings: stall.takings(), round: stall.round.longest, seconds }
+}
+
+pub fn Score.toward(self, goal: Goal) -> Int {
+  match goal {
+    :takings => @takings
+    :round => @round
+    :seconds => @seconds
+  }
+}
+
+pub fn Score.meets(self, goal: Goal, evening: Evening) -> Bool {
+  @toward(goal) >= targets(evening).toward(goal)
+}
+
+pub fn Score.stars(self, evening: Evening) -> Int { Goal.all.count(goal => @meets(goal, evening)) }

@@ -1,0 +1,68 @@
+// These players keep the evenings honest: care has to win, and no mindless habit may.
+import ./advice { would_go_soggy }
+import ./circle { place_count, wants_shell }
+import ./shell { pour_time, poured, tap_time }
+import ./stall { hold, pass }
+
+// About how long a person takes between one press and the next.
+const reaction = 250
+
+// The longest that each turn can take, if everyone is to be reached before they give up.
+fn time_to_spare(stall: Stall) -> Int {
+  var spare = 10_000, turns = 0
+  for step in 1..place_count {
+    customer = stall.circle.places[(stall.circle.turn + step) % place_count] else continue
+    if not customer.wants_shell() { continue }
+    turns += 1
+    spare = min(spare, (customer.gives_up_at - stall.now) / turns - reaction)
+  }
+
+  spare
+}
+
+fn take_careful_turn(edit stall: Stall) {
+  if not stall.circle.has_taker() { return }
+  customer = stall.circle.places[stall.circle.turn] else return
+  spare = time_to_spare(stall)
+  is_packed = stall.circle.places.count(wants_shell) >= 5
+  length = spare.clamp(tap_time, if is_packed { 1000 } else { pour_time }) / 10 * 10
+  served_at = stall.now + length
+  if not would_go_soggy(customer, poured(stall.now, served_at), served_at) {
+    hold(edit stall, length)
+  } else if spare < 2 * pour_time {
+    hold(edit stall, 80)
+  }
+}
+
+fn play(evening: Evening, seed: Int, take_turn: fn(edit Stall)) -> Score {
+  var stall = Stall(evening, evening.guest_list(seed))
+  while not stall.is_over() {
+    pass(edit stall, reaction)
+    take_turn(edit stall)
+  }
+
+  Score.of(stall)
+}
+
+fn careful(evening: Evening, seed: Int) -> Score { play(evening, seed, take_careful_turn) }
+
+fn by_habit(evening: Evening, seed: Int, length: Int) -> Score {
+  play(evening, seed, (edit stall) => hold(edit stall, length))
+}
+
+test "a careful player can earn all three stars on every evening" {
+  evening = each(Evening.all)
+  expect [1, 2, 3].any(seed => careful(evening, seed).stars(evening) == 3)
+}
+
+test "holding for the same time at every turn takes less than playing with care" {
+  evening = each(Evening.all)
+  best_habit = [300, 700, 850, 1000, 1200].map(length => by_habit(evening, 1, length).takings).max()
+  expect careful(evening, 1).takings > (best_habit else 0)
+}
+
+test "a star is earned by reaching its target exactly" {
+  expect Score { takings: 500, round: 25, seconds: 6 }.stars(:tuesday) == 3
+  expect Score { takings: 499, round: 25, seconds: 5 }.stars(:tuesday) == 1
+  expect Score {}.stars(:tuesday) == 0
+}
