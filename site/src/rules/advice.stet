@@ -36,12 +36,11 @@ pub fn advice_for(stall: Stall) -> Advice {
   if shell.fill < customer.kind().standard { :too_thin } else { :good }
 }
 
-// It's time to start once a shell that's poured to their liking would last.
+// It's time to start once even a brimming shell would last.
 fn before_pouring(customer: Customer, now: Int) -> Advice {
   if not customer.is_chewing(now) and customer.bowl.is_empty() { return :ready }
-  fill = customer.kind().standard
-  filled_at = now + fill * pour_time / 100
-  if would_go_soggy(customer, Shell { fill, filled_at }, filled_at) {
+  filled_at = now + pour_time
+  if would_go_soggy(customer, Shell { fill: 100, filled_at }, filled_at) {
     :chewing
   } else {
     :nearly_ready

@@ -26,7 +26,7 @@ test "the advice follows a shell as it fills, and then the person as they chew" 
   pass(edit stall, 600)
   expect advice_for(stall) == :would_spoil
   stall.put_down()
-  pass(edit stall, 4200)
+  pass(edit stall, 4800)
   expect advice_for(stall) == :nearly_ready
 }
 

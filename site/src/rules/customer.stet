@@ -45,6 +45,14 @@ pub fn Customer.wants_shell(self) -> Bool { @shells_to_come() > 0 }
 
 pub fn Customer.is_chewing(self, now: Int) -> Bool { now < @free_at }
 
+// How much is left, out of 1,000, of their mouthful or else of their patience.
+pub fn Customer.timer_left(self, now: Int) -> Int {
+  (from, to) = if @is_chewing(now) { (@bit_at, @free_at) } else { (@free_at, @gives_up_at) }
+  max(to - now, 0) * 1000 / (to - from)
+}
+
+pub fn Customer.is_about_to_leave(self, now: Int) -> Bool { @gives_up_at - now < 2000 }
+
 pub fn Customer.minds_skip(self, now: Int) -> Bool {
   claim if @is_chewing(now) or not @bowl.is_empty() { not result }
 

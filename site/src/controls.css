@@ -1,0 +1,35 @@
+.hold-area {
+  position: absolute;
+  inset: 0;
+  display: grid;
+  grid-template: minmax(0, 1fr) 5.25rem / minmax(0, 1fr);
+  padding-top: var(--bar-height);
+  touch-action: none;
+  user-select: none;
+  -webkit-user-select: none;
+  -webkit-touch-callout: none;
+}
+
+.hold {
+  position: relative;
+  display: grid;
+  place-content: center;
+  gap: 0;
+  place-self: start center;
+  width: min(26rem, 100% - 1.5rem);
+  height: 4rem;
+  border-radius: 2rem;
+  background: var(--marigold);
+  color: var(--ink);
+  text-align: center;
+  box-shadow: 0 5px 0 rgb(0 0 0 / 0.4);
+  transition: background-color 0.1s, translate 0.06s, box-shadow 0.06s;
+}
+
+.hold strong { font-size: 1.15rem; line-height: 1.3; }
+.hold small { color: inherit; font-size: 0.85rem; }
+.hold.held { translate: 0 4px; box-shadow: 0 1px 0 rgb(0 0 0 / 0.4); }
+.hold.advice-nobody, .hold.advice-chewing { background: #56406b; color: var(--cream); }
+.hold.advice-too_thin { background: var(--cream); }
+.hold.advice-good { background: var(--mint); }
+.hold.advice-would_spoil, .hold.advice-about_to_burst { background: var(--chili); }

@@ -1,0 +1,66 @@
+// The game's one control, which is Space, or a finger or the mouse anywhere on the scene.
+import ./game
+import ./rules/advice { Advice, advice_for }
+
+pub fn key_down(event: KeyEvent) {
+  if event.key != " " or game.phase != :playing { return }
+  event.prevent_default()
+  if not event.repeat { game.press(:key(event.key)) }
+}
+
+pub fn key_up(event: KeyEvent) {
+  if event.key == " " and game.phase == :playing { event.prevent_default() }
+  game.release(:key(event.key))
+}
+
+pub view HoldArea(children: view()) {
+  // With a handler for moves, the area hears a release even outside its edges.
+  <div
+    class="hold-area"
+    on.pointerdown={if event.button == 0 { game.press(:pointer(event.id)) }}
+    on.pointermove={}
+    on.pointerup={game.release(:pointer(event.id))}
+    on.pointercancel={game.let_slip(:pointer(event.id))}
+    on.contextmenu={if game.phase == :playing { event.prevent_default() }}
+  >
+    children()
+    if game.phase == :playing { <HoldButton/> }
+  </div>
+}
+
+// This says what to do next. A press on it reaches the area around it.
+view HoldButton() {
+  live advice = advice_for(game.stall)
+  live name = game.stall.circle.places[game.stall.circle.turn]?.person.title else ""
+
+  <button
+    class="plain hold advice-{@advice.name}"
+    class.held={game.stall.pressed_at is not none}
+    autofocus
+    on.keydown.enter={if not event.repeat { game.press(:key(event.key)) }}
+  >
+    <strong>{headline(@advice, @name)}</strong>
+    <small>{detail(@advice, @name)}</small>
+  </button>
+}
+
+table headline(advice: Advice, name: Str) -> Text {
+  :nobody                 | _ => "Catch your breath"
+  :ready or :nearly_ready | _ => "Hold to fill for {name}"
+  :chewing                | _ => "{name} is still chewing"
+  :too_thin               | _ => "Keep pouring…"
+  :good                   | _ => "Release to serve {name}"
+  :would_spoil            | _ => "This one would go soggy"
+  :about_to_burst         | _ => "Release now!"
+}
+
+table detail(advice: Advice, name: Str) -> Text {
+  :nobody         | _ => "Nobody needs a shell just now"
+  :ready          | _ => "Space, or press anywhere"
+  :nearly_ready   | _ => "The last one is nearly gone"
+  :chewing        | _ => "Wait a moment, or tap to skip"
+  :too_thin       | _ => "{name} likes it up to the line"
+  :good           | _ => "Fuller pleases more, but others are waiting"
+  :would_spoil    | _ => "{name} won't be ready for it in time"
+  :about_to_burst | _ => "It's at the brim, and about to burst"
+}

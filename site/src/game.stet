@@ -1,0 +1,57 @@
+// The evening that's being played, and the clock that drives it.
+import router
+import ./rules/evening { Evening }
+import ./rules/stall { Stall }
+
+pub type Phase = menu | playing | over
+
+// What is holding the shell. Only the same key or finger can let it go.
+pub type Grip = key(Text) | pointer(Int)
+
+// After a longer gap between frames the evening slows down, so a stutter can't cost a shell.
+const longest_frame = 100.0
+
+pub var phase = Phase.menu
+pub var stall = Stall(:tuesday, [])
+var grip: Grip? = none
+
+pub fn start(evening: Evening) {
+  // An address such as "?crowd=7" always brings the same people at the same times.
+  seed = router.query("crowd")?.to_int() else Random.below(1_000_000)
+  @stall = Stall(evening, evening.guest_list(seed))
+  @grip = none
+  @phase = :playing
+}
+
+pub fn press(by: Grip) {
+  if @phase != :playing or @stall.pressed_at is not none { return }
+  @grip = by
+  @stall.press()
+}
+
+pub fn release(by: Grip) {
+  if @grip != by { return }
+  @grip = none
+  @stall.release()
+}
+
+pub fn let_slip(by: Grip) {
+  if @grip != by { return }
+  @grip = none
+  @stall.put_down()
+}
+
+task run_clock {
+  run while @phase == :playing
+
+  var time = F64(@stall.now)
+  var last_frame = await Window.next_frame()
+  while not @stall.is_over() {
+    frame = await Window.next_frame()
+    time += min(frame - last_frame, longest_frame)
+    last_frame = frame
+    @stall.advance_to(time.round().to_int() else panic("frame times are finite"))
+  }
+
+  @phase = :over
+}

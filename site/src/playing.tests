@@ -1,0 +1,27 @@
+// Helpers for the page tests.
+import test_tabs { BrowserTab, css, open_tab, wait }
+
+// In this crowd, Kavya the commuter is there from the start, at place 5. Golu the child takes
+// place 2 after 1.5 seconds, and Meena the auntie takes place 1 after 4 seconds.
+pub fn open_stall() -> BrowserTab {
+  tab = open_tab("/?crowd=1")
+  tab.set_frame_rate(100)
+  tab.click("Open the stall")
+  wait(100ms)
+  tab
+}
+
+pub fn hold(tab: BrowserTab, time: Duration) {
+  tab.key_down("space")
+  wait(time)
+  tab.key_up("space")
+  wait(20ms)
+}
+
+pub fn whose_turn(tab: BrowserTab) -> List<Text> { tab.texts(css(".turn .tag text")) }
+
+pub fn advice(tab: BrowserTab) -> List<Text> { tab.texts(css(".hold strong")) }
+
+pub fn part_of(person: Str, selector: Str) -> Text { css("[data-person={person}] {selector}") }
+
+pub fn eaten_by(tab: BrowserTab, person: Str) -> Int { tab.count(part_of(person, ".dot.eaten")) }
