@@ -127,3 +127,12 @@ test "the water reaches the line just when the shell is full enough to win a hea
   expect tab.count(part_of("kavya", ".heart")) == 1
   expect eaten_by(tab, "golu") == 1 and tab.count(part_of("golu", ".heart")) == 0
 }
+
+test "a face shows whether its owner is ready, chewing or cross" {
+  tab = open_stall()
+  expect tab.count(part_of("kavya", ".face-ready")) == 1
+  hold(tab, 1200ms)
+  expect tab.count(part_of("kavya", ".face-chewing")) == 1
+  wait(5s)
+  expect tab.count(part_of("kavya", ".face-cross")) == 1
+}

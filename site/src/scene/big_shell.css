@@ -22,7 +22,7 @@
   stroke-width: 6;
   stroke-linejoin: round;
   paint-order: stroke;
-  font-size: 32px;
+  font-size: 29px;
   font-weight: 800;
   text-anchor: middle;
 }

@@ -27,7 +27,7 @@ pub view BigShell(shell: Shell?, now: Int, standard: Fill?) {
       if @sogginess > 30 {
         <path class="crack" d="M8 75 l-8 -20 l12 -12 l-9 -18 M-70 24 l18 -4 l6 -14"/>
       }
-      if shell is not none { <text class="percent" y="26">"{@fill}%"</text> }
+      if shell is not none { <text class="percent" y="44">"{@fill}%"</text> }
     </g>
     <Ladle is_pouring={shell is not none and @fill < 100} reach={level(@fill)}/>
   </g>

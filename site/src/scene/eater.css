@@ -1,9 +1,11 @@
 .arrival { animation: arrive 0.4s ease-out; }
-.halo { fill: #ffe9b0; opacity: 0; transition: opacity 0.12s; }
-.turn .halo { opacity: 0.4; }
-.track { fill: rgb(28 12 40 / 0.55); stroke: rgb(28 12 40 / 0.75); stroke-width: 12; }
+.spotlight { fill: #ffe9b0; opacity: 0; transition: opacity 0.12s; }
+.turn .spotlight { opacity: 0.35; }
+.backing { fill: #8a6a9e; opacity: 0.85; transition: fill 0.12s; }
+.turn .backing { fill: #fff3dc; opacity: 1; }
+.track { fill: none; stroke: #1c0c28; stroke-width: 15; stroke-linecap: round; }
 .timer { fill: none; stroke: var(--marigold); stroke-width: 10; }
-.timer.chewing { stroke: var(--mint); stroke-width: 5; }
+.timer.chewing { stroke: var(--mint); stroke-width: 6; }
 .timer.urgent { stroke: #ff4d42; animation: throb 0.25s ease-in-out infinite alternate; }
 .bowl-inside { fill: #35622b; }
 .bowl { fill: #6ea446; stroke: #35622b; stroke-width: 2; }

@@ -2,6 +2,8 @@
 import ../rules/circle { Place }
 import ../rules/customer { Customer }
 import ../rules/shell { Shell }
+import ./face { expression_of }
+import ./figure { Figure }
 import ./layout { head_spot }
 
 pub view Eater(customer: Customer, place: Place, now: Int, has_turn: Bool) {
@@ -14,28 +16,32 @@ pub view Eater(customer: Customer, place: Place, now: Int, has_turn: Bool) {
     transform="translate({@spot.x} {@spot.y})"
   >
     <g class="arrival">
-      <circle class="halo" r="72"/>
+      <ellipse class="spotlight" cy="150" rx="96" ry="40"/>
       <Timer customer={customer} now={now}/>
+      <Figure person={customer.person} expression={expression_of(customer, now)}/>
       <Bowl shells={customer.bowl} now={now}/>
       <NameTag customer={customer}/>
     </g>
   </g>
 }
 
+// The ring stops at their shoulders, so that none of it is hidden.
+const arc = "M-48 40 A62.5 62.5 0 1 1 48 40"
+
 // The ring runs down in green while they chew, and then in amber while their patience lasts.
 view Timer(customer: Customer, now: Int) {
   live is_chewing = customer.is_chewing(now)
   live left = customer.timer_left(now)
 
-  <circle class="track" r="59"/>
-  <circle
+  <circle class="backing" r="56"/>
+  <path class="track" d={arc}/>
+  <path
     class="timer"
     class.chewing={@is_chewing}
     class.urgent={customer.is_about_to_leave(now)}
-    r="59"
+    d={arc}
     pathLength="1000"
     stroke-dasharray="{@left} 1000"
-    transform="rotate(-90)"
   />
 }
 
