@@ -10,3 +10,7 @@
 
 /* With a layer of its own, what moves is painted without the street behind it. */
 .action { will-change: transform; }
+
+.pointer { fill: var(--cream); stroke: var(--ink); stroke-width: 3; stroke-linejoin: round; }
+.in-line { fill: #9a77ad; }
+.line-length { fill: var(--cream); font-size: 21px; text-anchor: middle; }

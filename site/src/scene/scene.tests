@@ -1,0 +1,22 @@
+import test_tabs { css, wait }
+import ../playing { hold, open_stall }
+
+with test_tabs
+
+test "a bulb lights for each shell of the round, and a burst puts them all out" {
+  tab = open_stall()
+  wait(4s)
+  for _ in 0..3 { hold(tab, 900ms) }
+  expect tab.count(css(".bulb.lit")) == 3
+  hold(tab, 1900ms)
+  expect tab.count(css(".bulb.lit")) == 0
+}
+
+test "the arrowhead points right to Golu, and then left to Kavya" {
+  tab = open_stall()
+  wait(2s)
+  hold(tab, 900ms)
+  expect tab.attribute(css(".pointer"), "transform") == "translate(400 440) rotate(1)"
+  hold(tab, 900ms)
+  expect tab.attribute(css(".pointer"), "transform") == "translate(400 440) rotate(179)"
+}
