@@ -13,3 +13,7 @@ pub type Happening =
   | ate(Fill)
   | finished(verdict: Verdict, tip: Int)
   | mishap(Mishap)
+
+pub fn Happening.is_departure(self) -> Bool {
+  self is :finished(:leave(_), _) | :mishap(:walked_off)
+}

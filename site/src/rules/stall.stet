@@ -9,6 +9,9 @@ import ./shell { Shell, poured, tap_time }
 // Time moves in steps of this size, so an evening goes the same way at any frame rate.
 pub const tick = 10
 
+// How long someone takes to pay and step away, before the next in line can step up.
+pub const leaving_time = 1400
+
 pub type Stall {
   pub readonly evening: Evening,
   pub readonly to_come: List<Guest>,
@@ -17,6 +20,7 @@ pub type Stall {
   pub readonly pressed_at: Int? = none,
   pub readonly round: Round = Round {},
   pub readonly diary: List<Event> = [],
+  next_entry_at: Int = 0,
 }
   // A shell in the hand is always for somebody, and hasn't collapsed.
   claim if @pressed_at is some(since) {
@@ -37,6 +41,12 @@ pub fn Stall.in_hand(self) -> Shell? { poured(try @pressed_at, @now) }
 // How many people have arrived and are waiting for a place.
 pub fn Stall.line_length(self) -> Int {
   if @is_open() { @to_come.count(guest => guest.arrives_at <= @now) } else { 0 }
+}
+
+// The events of the last `span` milliseconds, each with its position in the diary.
+pub fn Stall.recent(self, span: Int) -> List<(Int, Event)> {
+  first = @diary.partition_point(event => event.at <= @now - span)
+  List.filled_by(@diary.size - first, index => (first + index, @diary[first + index]))
 }
 
 pub fn Stall.billed(self) -> Int {
@@ -110,7 +120,7 @@ fn Stall.note_burst(edit self) {
 }
 
 fn Stall.admit_guest(edit self) {
-  if @line_length() == 0 { return }
+  if @line_length() == 0 or @now < @next_entry_at { return }
   if @circle.places.count(guest => guest is not none) >= @evening.crowd { return }
   place = @circle.free_place(@to_come[0].favorite) else return
   guest = @to_come.remove(0)
@@ -120,4 +130,5 @@ fn Stall.admit_guest(edit self) {
 fn Stall.note(edit self, event: Event) {
   @round = @round.after(event.what)
   @diary.push(event)
+  if event.what.is_departure() { @next_entry_at = @now + leaving_time }
 }

@@ -50,9 +50,13 @@ test "pressing again doesn't start the shell over, and putting it down serves no
 }
 
 test "a fifth person waits in line on Tuesday, until somebody leaves" {
-  var stall = stall_with([:zoya, :imran, :meena, :dadaji, :bheem])
+  var stall = stall_with([:meena, :imran, :lata, :dadaji, :bheem])
   expect stall.line_length() == 1
-  stall.advance_to(8420)
+
+  // Imran gives up at 8,420.
+  stall.advance_to(9810)
+  expect stall.line_length() == 1
+  stall.advance_to(9820)
   expect stall.line_length() == 0 and stall.circle.places[1]?.person == :bheem
 }
 

@@ -7,6 +7,7 @@ import ./counter { Counter }
 import ./eater { Eater }
 import ./garland { Garland }
 import ./layout { head_spot, shell_spot }
+import ./reactions { Reactions }
 import ./street { Street }
 
 pub view Scene(stall: Stall) {
@@ -34,6 +35,7 @@ pub view Scene(stall: Stall) {
         }
       }
       <BigShell shell={stall.in_hand()} now={stall.now} standard={@taker?.kind().standard}/>
+      <Reactions stall={stall}/>
     </svg>
   </div>
 }
