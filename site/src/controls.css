@@ -33,3 +33,8 @@
 .hold.advice-too_thin { background: var(--cream); }
 .hold.advice-good { background: var(--mint); }
 .hold.advice-would_spoil, .hold.advice-about_to_burst { background: var(--chili); }
+
+/* This leaves room for the panels on either side. */
+@media (min-width: 70rem) {
+  .hold-area { padding-inline: 17rem; }
+}

@@ -25,3 +25,10 @@ pub fn advice(tab: BrowserTab) -> List<Text> { tab.texts(css(".hold strong")) }
 pub fn part_of(person: Str, selector: Str) -> Text { css("[data-person={person}] {selector}") }
 
 pub fn eaten_by(tab: BrowserTab, person: Str) -> Int { tab.count(part_of(person, ".dot.eaten")) }
+
+// Waits for this person's turn and an empty mouth, skipping the others, and then serves them.
+pub fn feed(tab: BrowserTab, person: Str, time: Duration) {
+  while tab.count(part_of(person, ".face-chewing")) > 0 { wait(100ms) }
+  while tab.count(css(".turn[data-person={person}]")) == 0 { tab.press("space") }
+  hold(tab, time)
+}

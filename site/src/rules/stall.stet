@@ -55,7 +55,10 @@ pub fn Stall.billed(self) -> Int {
   @circle.bills.sum(bill => bill.amount)
 }
 
-pub fn Stall.tips(self) -> Int { @circle.bills.sum(bill => bill.tip) }
+// A tip is handed over after each plate, though the bill waits until they leave.
+pub fn Stall.tips(self) -> Int {
+  @circle.bills.sum(bill => bill.tip) + @circle.places.sum(guest => guest?.tip else 0)
+}
 
 pub fn Stall.takings(self) -> Int { @billed() + @tips() }
 

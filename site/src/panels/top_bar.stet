@@ -1,0 +1,32 @@
+// The time, the round and the takings.
+import ../rules/evening { clock_text, closing_time }
+import ../rules/stall { Stall }
+import ./words { rupees }
+
+pub view TopBar(stall: Stall) {
+  live minutes = min(stall.now, closing_time) / 1000
+
+  <header class="top-bar">
+    <dl>
+      <div class="clock">
+        <dt>
+          if stall.is_open() { "Open until 9" } else { "Last plates" }
+        </dt>
+        <dd role="timer">{clock_text(stall.now)}</dd>
+        <dd class="sands" aria-hidden="true">
+          <span style.width="{@minutes * 100_000 / closing_time}%"></span>
+        </dd>
+      </div>
+      <div class="round">
+        <dt>"Round"</dt>
+        <dd>
+          <span class="length" key={stall.round.length}>"{stall.round.length}"</span>
+          if stall.round.tip_rate() > 1 {
+            <span class="rate">"tips ×{stall.round.tip_rate()}"</span>
+          }
+        </dd>
+      </div>
+      <div class="takings"><dt>"Takings"</dt><dd>{rupees(stall.takings())}</dd></div>
+    </dl>
+  </header>
+}
