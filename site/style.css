@@ -11,6 +11,8 @@
   --crust: #e9a83f;
   --panel: rgb(32 16 44 / 0.88);
   --bar-height: 4rem;
+  --menu-width: 25rem;
+  --menu-inset: max(1rem, 50vw - 37rem);
   --radius: 0.8rem;
   --font-heading: "Iowan Old Style", "Palatino Linotype", Palatino, Georgia, serif;
 }

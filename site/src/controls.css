@@ -38,3 +38,12 @@
 @media (min-width: 70rem) {
   .hold-area { padding-inline: 17rem; }
 }
+
+/* The menu is below the scene on a phone, and beside it elsewhere. */
+.hold-area.behind-menu { grid-template-rows: minmax(0, 1fr); padding: 0.5rem 0 24.5rem; }
+
+@media (min-width: 44rem) {
+  .hold-area.behind-menu {
+    padding: 2rem var(--menu-inset) 1rem calc(var(--menu-inset) + var(--menu-width));
+  }
+}

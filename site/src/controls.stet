@@ -17,6 +17,7 @@ pub view HoldArea(children: view()) {
   // With a handler for moves, the area hears a release even outside its edges.
   <div
     class="hold-area"
+    class.behind-menu={game.phase == :menu}
     on.pointerdown={if event.button == 0 { game.press(:pointer(event.id)) }}
     on.pointermove={}
     on.pointerup={game.release(:pointer(event.id))}

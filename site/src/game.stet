@@ -1,7 +1,10 @@
 // The evening that's being played, and the clock that drives it.
 import router
+import storage
 import ./rules/evening { Evening }
 import ./rules/stall { Stall }
+import ./rules/goals { Score }
+import ./rules/records { Records }
 
 pub type Phase = menu | playing | over
 
@@ -12,13 +15,18 @@ pub type Grip = key(Text) | pointer(Int)
 const longest_frame = 100.0
 
 pub var phase = Phase.menu
+pub var evening = Evening.tuesday
 pub var stall = Stall(:tuesday, [])
 var grip: Grip? = none
 
-pub fn start(evening: Evening) {
+pub live records = storage.slot("records", Records {})
+
+pub fn choose(choice: Evening) { @evening = choice }
+
+pub fn start() {
   // An address such as "?crowd=7" always brings the same people at the same times.
   seed = router.query("crowd")?.to_int() else Random.below(1_000_000)
-  @stall = Stall(evening, evening.guest_list(seed))
+  @stall = Stall(@evening, @evening.guest_list(seed))
   @grip = none
   @phase = :playing
 }
@@ -53,5 +61,11 @@ task run_clock {
     @stall.advance_to(time.round().to_int() else panic("frame times are finite"))
   }
 
+  close_up()
+}
+
+fn close_up() {
+  (played, score) = (@stall.evening, Score.of(@stall))
+  @records.change(it => it.add(played, score))
   @phase = :over
 }

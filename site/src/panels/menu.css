@@ -1,0 +1,64 @@
+.menu {
+  position: absolute;
+  inset: auto 0 0;
+  display: grid;
+  gap: 0.7rem;
+  max-height: 100%;
+  overflow: auto;
+  padding: 1rem;
+  border-radius: 1.4rem 1.4rem 0 0;
+  background: rgb(32 16 44 / 0.95);
+}
+
+hgroup, p, h1 { margin: 0; }
+h1 { font-size: 1.9rem; font-weight: 700; line-height: 1.05; color: var(--cream); }
+h1 em { color: var(--marigold); }
+hgroup p { margin-top: 0.3rem; color: #d3bfe3; font-size: 0.9rem; }
+.catch { display: none; }
+
+.basics { display: grid; grid-template-columns: repeat(3, 1fr); margin: 0; padding: 0; list-style: none; }
+.basics li { margin: 0; font-size: 0.85rem; text-align: center; }
+.basics li + li { border-left: 1px solid #56406b; }
+.basics b { display: block; color: var(--mint); font-size: 1.1rem; line-height: 1.2; }
+
+fieldset { display: grid; gap: 0.35rem; margin: 0; padding: 0; border: 0; }
+
+.choice {
+  display: grid;
+  grid-template-columns: auto 1fr auto;
+  align-items: center;
+  gap: 0 0.7rem;
+  margin: 0;
+  padding: 0.3rem 0.8rem;
+  border: 2px solid #45305a;
+  border-radius: var(--radius);
+  line-height: 1.3;
+  cursor: pointer;
+}
+
+.choice:has(:checked) { border-color: var(--marigold); background: rgb(255 182 39 / 0.1); }
+.choice input { grid-area: 1 / 1 / 3; margin: 0; }
+.choice strong { grid-area: 1 / 2; }
+.choice small { grid-area: 2 / 2 / 3 / 4; color: #d3bfe3; }
+.actions { display: flex; gap: 0.5rem; }
+.actions button { min-height: 2.9rem; }
+.actions .primary { flex: 1; font-size: 1.05rem; font-weight: 700; }
+
+@media (min-width: 44rem) {
+  .menu {
+    inset: 50% auto auto var(--menu-inset);
+    width: var(--menu-width);
+    padding: 1.5rem;
+    border-radius: 1.4rem;
+    translate: 0 -50%;
+  }
+}
+
+@media (min-width: 44rem) and (min-height: 42rem) {
+  .menu { gap: 1.2rem; padding: 1.8rem; }
+  h1 { font-size: 2.2rem; }
+  h1 em { display: block; font-size: 3.9rem; }
+  hgroup p { margin-top: 0.6rem; font-size: 1rem; }
+  .catch { display: block; font-size: 0.95rem; }
+  .choice { padding-block: 0.5rem; }
+}

@@ -1,0 +1,29 @@
+// The moment that's shown behind the menu. It's played out by the real rules.
+import ../rules/evening { Guest }
+import ../rules/people { Person }
+import ../rules/stall { Stall }
+
+const regulars = [Person.meena, :bheem, :zoya, :pinky, :imran, :gurdeep]
+
+pub fn preview() -> Stall {
+  guests = regulars.map(person => Guest { person, arrives_at: 0, favorite: 0 })
+  var stall = Stall(:diwali, guests)
+  for turn in 0..14 {
+    stall.advance_to(stall.now + 60)
+    is_skipped = stall.circle.places[stall.circle.turn]?.person == :gurdeep and turn > 6
+    stall.press()
+    if not is_skipped { stall.advance_to(stall.now + 1000) }
+    stall.release()
+  }
+
+  stall.advance_to(stall.now + 60)
+  stall.press()
+  stall.advance_to(stall.now + 860)
+  stall
+}
+
+test "the circle is full, and its round is unbroken" {
+  stall = preview()
+  expect stall.circle.places.all(guest => guest is not none)
+  expect stall.round.length == stall.round.longest and stall.round.length >= 10
+}
