@@ -3,6 +3,7 @@ import ./controls
 import ./game
 import ./panels/menu { Menu }
 import ./panels/sides { Bills, Goals }
+import ./panels/summary { Summary }
 import ./panels/top_bar { TopBar }
 import ./scene/preview { preview }
 import ./scene/scene { Scene }
@@ -12,12 +13,14 @@ view Page() {
     <controls.HoldArea>
       if game.phase == :menu { <Scene stall={preview()}/> } else { <Scene stall={game.stall}/> }
     </controls.HoldArea>
-    if game.phase == :playing {
-      <TopBar stall={game.stall}/>
-      <Goals stall={game.stall}/>
-      <Bills bills={game.stall.circle.bills}/>
-    } else {
-      <Menu/>
+    match game.phase {
+      :menu => <Menu/>
+      :playing => {
+        <TopBar stall={game.stall}/>
+        <Goals stall={game.stall}/>
+        <Bills bills={game.stall.circle.bills}/>
+      }
+      :over => <Summary stall={game.stall}/>
     }
   </main>
 }

@@ -23,6 +23,8 @@ pub live records = storage.slot("records", Records {})
 
 pub fn choose(choice: Evening) { @evening = choice }
 
+pub fn show_menu() { @phase = :menu }
+
 pub fn start() {
   // An address such as "?crowd=7" always brings the same people at the same times.
   seed = router.query("crowd")?.to_int() else Random.below(1_000_000)

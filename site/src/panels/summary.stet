@@ -1,0 +1,84 @@
+// The last screen: how the evening went, and what to try next.
+import icons { Icon }
+import ../game
+import ../rules/bill { shell_price }
+import ../rules/evening { Evening }
+import ../rules/goals { Goal, Score }
+import ../rules/happening { Mishap }
+import ../rules/review { commonest_mishap, mishap_count }
+import ../rules/stall { Stall }
+import ./ledger { Ledger }
+import ./round_chart { RoundChart }
+import ./stars { Stars }
+import ./words { goal_text, rupees }
+
+table verdict(stars: Int) -> Str {
+  0    => "A soggy sort of evening"
+  1    => "Finding the rhythm"
+  2    => "Word is getting round"
+  else => "The best stall in town"
+}
+
+table lesson(mishap: Mishap, count: Int) -> Text {
+  :soggy      | _ => "{count.with_noun("shell", "shells")} went soggy. Skip people who are still chewing, or give them less."
+  :burst      | _ => "{count.with_noun("shell", "shells")} burst in your hand. Let go as soon as one starts to shake."
+  :snubbed    | _ => "You skipped someone who was ready {count.with_noun("time", "times")}. Tap only while their ring is green."
+  :walked_off | _ => "{count.with_noun("person", "people")} walked off. When the circle is crowded, pour less and skip the slow eaters."
+}
+
+pub view Summary(stall: Stall) {
+  live stars = Score.of(stall).stars(stall.evening)
+
+  <section class="summary">
+    <div class="result">
+      <header>
+        <p>{stall.evening.title}</p>
+
+        // The focus comes here and not to a button, in case the player is still pressing Space.
+        <h1 tabindex="-1" autofocus>{verdict(@stars)}</h1>
+        <Stars count={@stars}/>
+      </header>
+      <Takings stall={stall}/>
+      <GoalList score={Score.of(stall)} evening={stall.evening}/>
+      if stall.round.longest > 0 { <RoundChart stall={stall}/> }
+      <p class="lesson">
+        if commonest_mishap(stall.diary) is some(mishap) {
+          {lesson(mishap, mishap_count(stall.diary, mishap))}
+        } else {
+          "One unbroken round, from the first shell to the last. Shabash!"
+        }
+      </p>
+      <div class="actions">
+        <button class="primary" on.click={game.start()}>"Play again"</button>
+        <button on.click={game.show_menu()}>"Choose an evening"</button>
+      </div>
+    </div>
+    <Ledger bills={stall.circle.bills}/>
+  </section>
+}
+
+view Takings(stall: Stall) {
+  live eaten = stall.circle.bills.sum(bill => bill.eaten)
+
+  <dl class="sums">
+    <div>
+      <dt>"{@eaten.with_noun("shell", "shells")} at {rupees(shell_price)}"</dt>
+      <dd>{rupees(stall.billed())}</dd>
+    </div>
+    <div><dt>"Tips"</dt><dd>{rupees(stall.tips())}</dd></div>
+    <div class="total"><dt>"Takings"</dt><dd>{rupees(stall.takings())}</dd></div>
+  </dl>
+}
+
+view GoalList(score: Score, evening: Evening) {
+  <ul class="goal-list">
+    for goal in Goal.all {
+      is_met = score.meets(goal, evening)
+      <li class.met={is_met}>
+        <Icon name={if is_met { icons.check } else { icons.x }}/>
+        <span>{goal_text(goal, evening)}</span>
+        <b>"{score.toward(goal)}"</b>
+      </li>
+    }
+  </ul>
+}

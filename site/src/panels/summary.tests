@@ -1,0 +1,52 @@
+import test_tabs { BrowserTab, becomes_true, css, role, wait }
+import ../playing { feed, hold, open_stall }
+
+with test_tabs
+
+// Kavya eats five brimming shells and loses one, and nobody else is served.
+fn play_for_kavya() -> BrowserTab {
+  tab = open_stall()
+  for _ in 0..5 { feed(tab, "kavya", 1200ms) }
+  hold(tab, 1200ms)
+  tab.set_frame_rate(10)
+  wait(110s)
+  expect becomes_true(10s, () => tab.is_visible("Play again"))
+  tab
+}
+
+test "the summary adds up the evening, and its record survives a reload" {
+  set_time_limit(120s)
+  tab = play_for_kavya()
+  expect tab.texts(css(".sums dt")) == ["5 shells at ₹5", "Tips", "Takings"]
+  expect tab.texts(css(".sums dd")) == ["₹25", "₹6", "₹31"]
+  expect tab.texts(css(".goal-list b")) == ["31", "2", "1"] and tab.count(css(".met")) == 0
+  expect tab.texts(css("h1")) == ["A soggy sort of evening"]
+  expect tab.has_text(css(".lesson"), "11 people walked off.")
+  expect tab.count(css("tbody tr")) == 11
+  expect tab.texts(css("tbody tr:nth-child(3) > *"))
+    == ["Kavya", "5", "1", "₹25", "₹6", "Walked off"]
+  tab.reload()
+  expect tab.is_visible("Best takings ₹31 · longest round 2")
+}
+
+test "a stray Space doesn't dismiss the summary, and playing again starts afresh" {
+  set_time_limit(120s)
+  tab = play_for_kavya()
+  tab.press("space")
+  tab.click("Play again")
+  wait(1s)
+  expect tab.texts(role(:timer)) == ["7:01 pm"] and tab.texts(css(".takings dd")) == ["₹0"]
+}
+
+test "the chart steps up at each bite, and drops at each mishap" {
+  set_time_limit(120s)
+  tab = open_stall()
+  wait(1900ms)
+  hold(tab, 1000ms)
+  hold(tab, 1000ms)
+  tab.set_frame_rate(10)
+  wait(118s)
+
+  // The bites are at 3 and 4 seconds of the 120, and Kavya walks off at 9.
+  expect tab.attribute(css(".round-chart path"), "d") == "M0 100 H15 V50 H20 V0 H45 V100 H600 V100"
+}
