@@ -1,26 +1,39 @@
 // One More Pani Puri: fill shells for a circle of eaters, and keep the round unbroken.
+import ./commands
 import ./controls
 import ./game
+import ./panels/help { Help }
 import ./panels/menu { Menu }
+import ./panels/pause { Pause }
 import ./panels/sides { Bills, Goals }
 import ./panels/summary { Summary }
 import ./panels/top_bar { TopBar }
 import ./scene/preview { preview }
 import ./scene/scene { Scene }
 
+fn key_down(event: KeyEvent) {
+  controls.key_down(event)
+  commands.key_down(event)
+}
+
 view Page() {
-  <main class="street dark" on.keydown={controls.key_down(event)} on.keyup={controls.key_up(event)}>
+  <main class="street dark" on.keydown={key_down(event)} on.keyup={controls.key_up(event)}>
     <controls.HoldArea>
       if game.phase == :menu { <Scene stall={preview()}/> } else { <Scene stall={game.stall}/> }
     </controls.HoldArea>
     match game.phase {
       :menu => <Menu/>
-      :playing => {
+      :playing | :paused => {
         <TopBar stall={game.stall}/>
         <Goals stall={game.stall}/>
         <Bills bills={game.stall.circle.bills}/>
       }
       :over => <Summary stall={game.stall}/>
+    }
+    if commands.shows_help {
+      <Help on.close={commands.close_help()}/>
+    } else if game.phase == :paused {
+      <Pause/>
     }
   </main>
 }

@@ -6,7 +6,7 @@ import ./rules/stall { Stall }
 import ./rules/goals { Score }
 import ./rules/records { Records }
 
-pub type Phase = menu | playing | over
+pub type Phase = menu | playing | paused | over
 
 // What is holding the shell. Only the same key or finger can let it go.
 pub type Grip = key(Text) | pointer(Int)
@@ -31,6 +31,24 @@ pub fn start() {
   @stall = Stall(@evening, @evening.guest_list(seed))
   @grip = none
   @phase = :playing
+}
+
+// A shell that's half filled is put down, since the key may be let go where the page can't hear it.
+pub fn pause() {
+  if @phase != :playing { return }
+  @stall.put_down()
+  @phase = :paused
+}
+
+pub fn resume() {
+  if @phase == :paused { @phase = :playing }
+}
+
+task pause_when_away {
+  loop {
+    await Window.wait_for(["blur", "visibilitychange"])
+    pause()
+  }
 }
 
 pub fn press(by: Grip) {

@@ -1,4 +1,5 @@
 // The first screen: what the game is, and which evening to play.
+import ../commands
 import ../game
 import ../rules/evening { Evening }
 import ./stars { Stars }
@@ -25,6 +26,7 @@ pub view Menu() {
     </fieldset>
     <div class="actions">
       <button class="primary" autofocus on.click={game.start()}>"Open the stall"</button>
+      <button on.click={commands.run(:help)}>"How to play"</button>
     </div>
   </section>
 }

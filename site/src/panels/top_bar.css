@@ -8,6 +8,17 @@
   pointer-events: none;
 }
 
+button {
+  flex: none;
+  width: 2.75rem;
+  height: 2.75rem;
+  border: 0;
+  border-radius: 50%;
+  background: var(--panel);
+  color: var(--cream);
+  pointer-events: auto;
+}
+
 dl {
   display: grid;
   grid-template-columns: 1fr 1.2fr 1fr;

@@ -1,4 +1,6 @@
 // The time, the round and the takings.
+import icons { Icon }
+import ../game
 import ../rules/evening { clock_text, closing_time }
 import ../rules/stall { Stall }
 import ./words { rupees }
@@ -28,5 +30,8 @@ pub view TopBar(stall: Stall) {
       </div>
       <div class="takings"><dt>"Takings"</dt><dd>{rupees(stall.takings())}</dd></div>
     </dl>
+    <button class="icon" aria-label="Pause" on.click={game.pause()}>
+      <Icon name={icons.pause}/>
+    </button>
   </header>
 }

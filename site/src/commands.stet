@@ -1,0 +1,30 @@
+// Everything that a key can do, apart from filling a shell.
+import widgets/shortcuts { Command }
+import ./game
+
+pub type Action = pause | help
+
+pub const all = [
+  Command { id: Action.pause, label: "Pause, or carry on", keys: "p" },
+  Command { id: Action.help, label: "How to play", keys: "?" },
+]
+
+pub var shows_help = false
+var listener = shortcuts.Listener()
+
+pub fn key_down(event: KeyEvent) {
+  if event.repeat { return }
+  if @listener.press(event, all) is some(chosen) { run(chosen) }
+}
+
+pub fn run(chosen: Action) {
+  match chosen {
+    :pause => if game.phase == :paused { game.resume() } else { game.pause() }
+    :help => {
+      game.pause()
+      @shows_help = true
+    }
+  }
+}
+
+pub fn close_help() { @shows_help = false }

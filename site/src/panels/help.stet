@@ -1,0 +1,87 @@
+// The rules in full, and a guide to who eats how.
+import icons { Icon }
+import widgets/dialog
+import widgets/shortcuts
+import ../commands
+import ../rules/bill { shell_price }
+import ../rules/people { Kind, Person }
+import ../rules/round { step, top_rate }
+import ../rules/shell { swallow_time }
+import ../scene/figure { Figure }
+import ./words { rupees }
+
+table model_for(kind: Kind) -> (Str, Person) {
+  :child       => ("Children", :pinky)
+  :student     => ("Students", :kabir)
+  :commuter    => ("Commuters", :imran)
+  :auntie      => ("Aunties", :meena)
+  :grandfather => ("Grandfathers", :gurdeep)
+  :wrestler    => ("Wrestlers", :bheem)
+}
+
+fn seconds(time: Int) -> Text { "{(F64(time) / 1000.0).to_fixed(1)} s" }
+
+pub view Help(on.close) {
+  <dialog.Dialog class="help" aria-label="How to play" on.close={on.close()}>
+    <header>
+      <h2>"How to play"</h2>
+      <button class="icon ghost" aria-label="Close" on.click={on.close()}>
+        <Icon name={icons.x}/>
+      </button>
+    </header>
+    <Rules/>
+    <h3>"Who's who"</h3>
+    <ul class="cast">
+      for kind in Kind.all { <Profile kind={kind}/> }
+    </ul>
+    <h3>"Keys"</h3>
+    <shortcuts.Sheet commands={commands.all}/>
+  </dialog.Dialog>
+}
+
+view Rules() {
+  <ul class="rules">
+    <li>
+      <b>"Hold Space, or press anywhere,"</b>
+      " to fill a shell, and let go to serve it. A quick tap skips. Turns always go clockwise."
+    </li>
+    <li>
+      <b class="green">"A green ring is a mouthful."</b>
+      " A shell waits in their bowl until it's swallowed, and the fuller the shell, the sooner it goes soggy."
+    </li>
+    <li>
+      <b class="amber">"An amber ring is their patience."</b>
+      " When it runs out, they walk off."
+    </li>
+    <li>
+      <b class="pink">"A heart means that the plate is pleasing them."</b>
+      " Fill past the dotted line, on average, and they'll tip and ask for another if they have room."
+      " A soggy shell or a missed turn counts against it."
+    </li>
+    <li>
+      <b>"The round"</b>
+      " grows with each shell that's eaten, and tips rise every {step}, up to ×{top_rate}. It breaks when a shell"
+      " collapses, when someone walks off, or when you skip someone who was ready."
+    </li>
+    <li>
+      <b>"The bill"</b> " is {rupees(shell_price)} for each shell eaten. Soggy ones are free."
+    </li>
+  </ul>
+}
+
+view Profile(kind: Kind) {
+  live model = model_for(kind)
+
+  <li>
+    <svg viewBox="-70 -70 140 220" aria-hidden="true">
+      <Figure person={@model.1} expression={:glad}/>
+    </svg>
+    <div>
+      <strong>{@model.0}</strong>
+      <span>"Up to {kind.appetite} plates of {kind.plate_size}"</span>
+      <span>"Like them {kind.standard}% full"</span>
+      <span>"Chew a full one {seconds(swallow_time(100, kind.slowness))}"</span>
+      <span>"Then wait {seconds(kind.patience)}"</span>
+    </div>
+  </li>
+}

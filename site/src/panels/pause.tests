@@ -1,0 +1,75 @@
+import test_tabs { css, open_tab, role, wait }
+import ../playing { eaten_by, hold, open_stall, whose_turn }
+
+with test_tabs
+
+test "nothing moves during a pause, and the evening goes on from where it was" {
+  tab = open_stall()
+  wait(2s)
+  tab.click("Pause")
+  wait(60s)
+  tab.click("Carry on")
+  wait(1s)
+  expect tab.texts(role(:timer)) == ["7:03 pm"] and whose_turn(tab) == ["Kavya"]
+  hold(tab, 800ms)
+  expect eaten_by(tab, "kavya") == 1 and not tab.is_visible("Chai break")
+}
+
+test "P pauses and carries on" {
+  tab = open_stall()
+  tab.press("p")
+  expect tab.is_visible("Chai break")
+  tab.press("p")
+  expect not tab.is_visible("Chai break")
+}
+
+test "leaving the tab in the middle of a pour pauses, and serves nobody" {
+  tab = open_stall()
+  tab.key_down("space")
+  wait(600ms)
+  tab.hide()
+  wait(10s)
+  tab.show()
+  tab.key_up("space")
+  expect tab.is_visible("Chai break")
+  tab.click("Carry on")
+  wait(2s)
+  expect eaten_by(tab, "kavya") == 0 and tab.count(css(".percent")) + tab.count(css(".bubble")) == 0
+}
+
+test "starting again resets the clock, and giving up records nothing" {
+  tab = open_stall()
+  wait(5s)
+  tab.press("p")
+  tab.click("Start the evening again")
+  wait(1500ms)
+  expect tab.texts(role(:timer)) == ["7:01 pm"]
+  tab.press("p")
+  tab.click("Give up for tonight")
+  expect tab.is_visible("Open the stall") and tab.stored(:local, "records") is none
+}
+
+test "asking for help pauses the game, which is still paused afterward" {
+  tab = open_stall()
+  tab.press("?")
+  expect tab.is_visible("Who's who")
+  wait(5s)
+  tab.click("Close")
+  expect tab.is_visible("Chai break")
+  tab.click("Carry on")
+  expect tab.texts(role(:timer)) == ["7:00 pm"]
+}
+
+test "the help gives each kind's own figures" {
+  tab = open_tab("/")
+  tab.click("How to play")
+  expect tab.texts(css(".cast li:nth-child(4) div > *")) == [
+    "Aunties",
+    "Up to 2 plates of 4",
+    "Like them 80% full",
+    "Chew a full one 7.2 s",
+    "Then wait 6.0 s",
+  ]
+  tab.press("escape")
+  expect not tab.is_visible("Who's who") and not tab.is_visible("Chai break")
+}
