@@ -1,11 +1,13 @@
 // Everything that a key can do, apart from filling a shell.
 import widgets/shortcuts { Command }
 import ./game
+import ./sound
 
-pub type Action = pause | help
+pub type Action = pause | mute | help
 
 pub const all = [
   Command { id: Action.pause, label: "Pause, or carry on", keys: "p" },
+  Command { id: Action.mute, label: "Turn the sound off or on", keys: "m" },
   Command { id: Action.help, label: "How to play", keys: "?" },
 ]
 
@@ -20,6 +22,7 @@ pub fn key_down(event: KeyEvent) {
 pub fn run(chosen: Action) {
   match chosen {
     :pause => if game.phase == :paused { game.resume() } else { game.pause() }
+    :mute => sound.toggle()
     :help => {
       game.pause()
       @shows_help = true

@@ -3,12 +3,20 @@ import icons { Icon }
 import ../game
 import ../rules/evening { clock_text, closing_time }
 import ../rules/stall { Stall }
+import ../sound
 import ./words { rupees }
 
 pub view TopBar(stall: Stall) {
   live minutes = min(stall.now, closing_time) / 1000
 
   <header class="top-bar">
+    <button
+      class="icon"
+      aria-label={if sound.is_muted { "Unmute" } else { "Mute" }}
+      on.click={sound.toggle()}
+    >
+      <Icon name={if sound.is_muted { icons.volume_x } else { icons.volume_2 }}/>
+    </button>
     <dl>
       <div class="clock">
         <dt>
