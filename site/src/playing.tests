@@ -1,10 +1,18 @@
 // Helpers for the page tests.
-import test_tabs { BrowserTab, css, open_tab, wait }
+import test_tabs { BrowserTab, css, open_blank_tab, wait }
+
+// With the sound on, a test would have to run in Chromium, which is much slower.
+pub fn open_muted(address: Str) -> BrowserTab {
+  tab = open_blank_tab()
+  tab.store(:local, "muted", "true")
+  tab.visit(address)
+  tab
+}
 
 // In this crowd, Kavya the commuter is there from the start, at place 5. Golu the child takes
 // place 2 after 1.5 seconds, and Meena the auntie takes place 1 after 4 seconds.
 pub fn open_stall() -> BrowserTab {
-  tab = open_tab("/?crowd=1")
+  tab = open_muted("/?crowd=1")
   tab.set_frame_rate(100)
   tab.click("Open the stall")
   wait(100ms)

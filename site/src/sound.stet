@@ -12,11 +12,15 @@ var events_heard = 0
 
 live poured_tenths = game.stall.in_hand().map(shell => shell.fill / 10)
 
-pub fn toggle() { @muting.set(not @is_muted) }
+pub fn toggle() {
+  @muting.set(not @is_muted)
+  wake()
+}
 
-// A browser allows sound to start only in answer to a click.
+// A browser allows sound to start only in answer to a click or a key.
 pub fn wake() {
-  if @audio is none and window.supports("AudioContext") { @audio = AudioContext() }
+  if @is_muted or @audio is not none { return }
+  if window.supports("AudioContext") { @audio = AudioContext() }
 }
 
 task play_events {
