@@ -17,6 +17,18 @@
   --font-heading: "Iowan Old Style", "Palatino Linotype", Palatino, Georgia, serif;
 }
 
+/* The look's own parts, such as dialogs, buttons and the table, take the street's colors. */
+:root, .dark {
+  --background: #26132f;
+  --popover: #26132f;
+  --foreground: #fff3dc;
+  --secondary: #45305a;
+  --muted: #38214b;
+  --accent: #45305a;
+  --muted-foreground: #d3bfe3;
+  --border: #45305a;
+}
+
 body { margin: 0; background: var(--ink); }
 
 .street {

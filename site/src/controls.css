@@ -39,8 +39,14 @@
   .hold-area { padding-inline: 17rem; }
 }
 
+/* On a phone that's held sideways, the scene gets the whole height and the button moves beside it. */
+@media (min-width: 35rem) and (max-height: 30rem) {
+  .hold-area { grid-template: minmax(0, 1fr) / minmax(0, 1fr) 16rem; padding: 0.25rem; }
+  .hold { place-self: end center; height: 50%; margin-bottom: 1rem; padding: 0.5rem; white-space: normal; }
+}
+
 /* The menu is below the scene on a phone, and beside it elsewhere. */
-.hold-area.behind-menu { grid-template-rows: minmax(0, 1fr); padding: 0.5rem 0 24.5rem; }
+.hold-area.behind-menu { grid-template: minmax(0, 1fr) / minmax(0, 1fr); padding: 0.5rem 0 24.5rem; }
 
 @media (min-width: 44rem) {
   .hold-area.behind-menu {

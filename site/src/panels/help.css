@@ -1,4 +1,4 @@
-.help { width: min(48rem, 100% - 1rem); max-width: none; background: #26132f; color: var(--cream); }
+.help { width: min(48rem, 100% - 1rem); max-width: none; }
 header { display: flex; justify-content: space-between; align-items: center; }
 h2 { margin: 0; font-size: 1.6rem; }
 ul { display: grid; gap: 0.5rem; padding: 0; list-style: none; }

@@ -47,7 +47,7 @@ view Rules() {
     </li>
     <li>
       <b class="green">"A green ring is a mouthful."</b>
-      " A shell waits in their bowl until it's swallowed, and the fuller the shell, the sooner it goes soggy."
+      " Until it's gone, the next shell waits in their bowl. Fuller ones go soggy sooner."
     </li>
     <li>
       <b class="amber">"An amber ring is their patience."</b>

@@ -7,13 +7,13 @@
   overflow: auto;
   padding: 1rem;
   border-radius: 1.4rem 1.4rem 0 0;
-  background: rgb(32 16 44 / 0.95);
+  background: var(--background);
 }
 
 hgroup, p, h1 { margin: 0; }
 h1 { font-size: 1.9rem; font-weight: 700; line-height: 1.05; color: var(--cream); }
 h1 em { color: var(--marigold); }
-hgroup p { margin-top: 0.3rem; color: #d3bfe3; font-size: 0.9rem; }
+hgroup p { margin-top: 0.3rem; color: var(--muted-foreground); font-size: 0.9rem; }
 .catch { display: none; }
 
 .basics { display: grid; grid-template-columns: repeat(3, 1fr); margin: 0; padding: 0; list-style: none; }
@@ -30,7 +30,7 @@ fieldset { display: grid; gap: 0.35rem; margin: 0; padding: 0; border: 0; }
   gap: 0 0.7rem;
   margin: 0;
   padding: 0.3rem 0.8rem;
-  border: 2px solid #45305a;
+  border: 2px solid var(--border);
   border-radius: var(--radius);
   line-height: 1.3;
   cursor: pointer;
@@ -39,7 +39,7 @@ fieldset { display: grid; gap: 0.35rem; margin: 0; padding: 0; border: 0; }
 .choice:has(:checked) { border-color: var(--marigold); background: rgb(255 182 39 / 0.1); }
 .choice input { grid-area: 1 / 1 / 3; margin: 0; }
 .choice strong { grid-area: 1 / 2; }
-.choice small { grid-area: 2 / 2 / 3 / 4; color: #d3bfe3; }
+.choice small { grid-area: 2 / 2 / 3 / 4; color: var(--muted-foreground); }
 .actions { display: flex; gap: 0.5rem; }
 .actions button { min-height: 2.9rem; }
 .actions .primary { flex: 1; font-size: 1.05rem; font-weight: 700; }

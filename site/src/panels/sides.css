@@ -13,7 +13,7 @@
   pointer-events: none;
 }
 
-@media (min-width: 70rem) {
+@media (min-width: 70rem) and (min-height: 30.1rem) {
   .side-panel { display: block; }
 }
 
@@ -22,7 +22,7 @@
 .bills { right: max(1rem, 50% - 48vh - var(--width)); }
 
 h2 { margin: 0 0 0.6rem; font-size: 1.15rem; }
-p { margin: 0; color: #d3bfe3; }
+p { margin: 0; color: var(--muted-foreground); }
 ul { display: grid; gap: 0.5rem; margin: 0; padding: 0; list-style: none; }
 li { margin: 0; font-variant-numeric: tabular-nums; }
 

@@ -10,26 +10,26 @@
   overflow: auto;
   padding: clamp(1rem, 3vw, 2rem);
   border-radius: 1.4rem;
-  background: rgb(32 16 44 / 0.96);
+  background: var(--background);
   translate: -50% -50%;
   animation: appear 0.5s ease-out;
 }
 
 .result { display: grid; gap: 1rem; }
 header { font-size: 2.4rem; line-height: 1; text-align: center; }
-header p { margin: 0; color: #d3bfe3; font-size: 0.95rem; }
+header p { margin: 0; color: var(--muted-foreground); font-size: 0.95rem; }
 h1 { margin: 0.4rem 0 0.6rem; font-size: 1.9rem; font-weight: 700; outline: none; }
 
 .sums { display: grid; grid-template-columns: repeat(3, 1fr); gap: 0; margin: 0; text-align: center; }
-.sums dt { color: #d3bfe3; font-size: 0.82rem; font-weight: 400; }
+.sums dt { color: var(--muted-foreground); font-size: 0.82rem; font-weight: 400; }
 .sums dd { margin: 0; font-size: 1.5rem; font-weight: 700; }
 .total dd { color: var(--marigold); }
 
 .goal-list { display: grid; gap: 0.3rem; margin: 0; padding: 0; list-style: none; }
-.goal-list li { display: flex; align-items: center; gap: 0.5rem; margin: 0; color: #d3bfe3; }
+.goal-list li { display: flex; align-items: center; gap: 0.5rem; margin: 0; color: var(--muted-foreground); }
 .goal-list li.met { color: var(--mint); }
 .goal-list b { margin-left: auto; }
-.lesson { margin: 0; padding: 0.6rem 0.8rem; border-radius: var(--radius); background: #38214b; font-size: 0.92rem; }
+.lesson { margin: 0; padding: 0.6rem 0.8rem; border-radius: var(--radius); background: var(--muted); font-size: 0.92rem; }
 .actions { display: grid; grid-template-columns: 1fr 1fr; gap: 0.5rem; }
 .actions button { min-height: 2.75rem; }
 

@@ -33,7 +33,7 @@ dl {
   font-variant-numeric: tabular-nums;
 }
 
-dt { color: #d3bfe3; font-size: 0.72rem; font-weight: 400; line-height: 1.2; }
+dt { color: var(--muted-foreground); font-size: 0.72rem; font-weight: 400; line-height: 1.2; }
 dd { margin: 0; font-size: clamp(1rem, 4.4vw, 1.4rem); font-weight: 700; line-height: 1.2; }
 .sands { width: 75%; height: 3px; margin: 1px auto 0; border-radius: 2px; background: #56406b; }
 .sands span { display: block; height: 100%; border-radius: inherit; background: var(--marigold); }
@@ -46,6 +46,12 @@ dd { margin: 0; font-size: clamp(1rem, 4.4vw, 1.4rem); font-weight: 700; line-he
   background: var(--mint);
   color: var(--ink);
   font-size: 0.75rem;
+}
+
+@media (min-width: 35rem) and (max-height: 30rem) {
+  .top-bar { left: auto; flex-wrap: wrap; width: 15.5rem; }
+  dl { order: -1; flex-basis: 100%; padding-inline: 0.1rem; }
+  dd { font-size: 1rem; }
 }
 
 @keyframes count { from { scale: 1.5; } }
