@@ -56,7 +56,7 @@ view Ladle(is_pouring: Bool, reach: F64) {
   if is_pouring { <path class="stream" d="M6 -104 Q0 -92 0 -70 V{reach}"/> }
   <g transform="translate(30 -112)">
     <g class="ladle" class.tipped={is_pouring}>
-      <path class="handle" d="M22 -4 L70 -26"/>
+      <path class="handle" d="M22 -6 L46 -30"/>
       <path class="cup" d="M-25 -6 H25 A25 25 0 0 1 -25 -6 Z"/>
       <ellipse class="pani" cy="-6" rx="23" ry="5"/>
     </g>

@@ -5,6 +5,7 @@
 .blush { fill: #f0505c; opacity: 0.45; }
 .whiskers { fill: #23161c; }
 .old .whiskers { fill: #ecebf0; }
+.bearded .puff { fill: none; }
 .glasses { fill: rgb(255 255 255 / 0.2); stroke: #3a2438; stroke-width: 2.5; }
 .bindi { fill: #d0182e; }
 .cheeks { animation: chew 0.26s ease-in-out infinite alternate; }

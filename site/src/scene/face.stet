@@ -10,7 +10,7 @@ pub fn expression_of(customer: Customer, now: Int) -> Expression {
 }
 
 pub view Face(expression: Expression, look: Look, is_old: Bool) {
-  <g class="face face-{expression.name}" class.old={is_old}>
+  <g class="face face-{expression.name}" class.old={is_old} class.bearded={look.detail == :beard}>
     if look.detail == :beard {
       <path class="whiskers" d="M-40 6 Q-42 50 0 52 Q42 50 40 6 Q32 26 18 15 H-18 Q-32 26 -40 6 Z"/>
       <ellipse cy="25" rx="14" ry="11" fill={look.skin.color}/>
@@ -37,7 +37,7 @@ view Features(expression: Expression, skin: Literal) {
     }
     :chewing => {
       <g class="cheeks">
-        <path fill={skin} d="M-12 19 a17 17 0 1 0 0 .1 M12 19 a17 17 0 1 1 0 .1"/>
+        <path class="puff" fill={skin} d="M-12 19 a17 17 0 1 0 0 .1 M12 19 a17 17 0 1 1 0 .1"/>
         <path class="blush" d="M-20 19 a9 7 0 1 0 0 .1 M20 19 a9 7 0 1 1 0 .1"/>
       </g>
       <path class="line" d="M-21 2 q6 -8 12 0 M9 2 q6 -8 12 0 M-5 25 q5 3 10 0"/>

@@ -4,6 +4,7 @@ import ../rules/circle { Place, place_count }
 import ../rules/stall { Stall }
 import ./big_shell { BigShell }
 import ./counter { Counter }
+import ./decorations { Decorations, Fireworks }
 import ./eater { Eater }
 import ./garland { Garland }
 import ./layout { head_spot, shell_spot }
@@ -17,10 +18,12 @@ pub view Scene(stall: Stall) {
   <div class="stage">
     <svg viewBox="0 0 800 840" aria-hidden="true">
       <Street minutes={stall.now / 1000}/>
+      <Decorations evening={stall.evening}/>
       <Line length={stall.line_length()}/>
       <Counter/>
     </svg>
     <svg class="action" viewBox="0 0 800 840" role="group" aria-label="The stall">
+      if stall.evening == :diwali { <Fireworks/> }
       <Garland round_length={stall.round.length}/>
       if @turn is some(place) { <Pointer place={place}/> }
       for place in 0..place_count {

@@ -1,5 +1,5 @@
-import test_tabs { css, wait }
-import ../playing { hold, open_stall }
+import test_tabs { css, role, wait }
+import ../playing { hold, open_muted, open_stall }
 
 with test_tabs
 
@@ -19,4 +19,12 @@ test "the arrowhead points right to Golu, and then left to Kavya" {
   expect tab.attribute(css(".pointer"), "transform") == "translate(400 440) rotate(1)"
   hold(tab, 900ms)
   expect tab.attribute(css(".pointer"), "transform") == "translate(400 440) rotate(179)"
+}
+
+test "Friday has bunting, and none of Diwali's lamps" {
+  tab = open_muted("/")
+  expect tab.count(css(".lamp")) == 18 and tab.count(css(".flag")) == 0
+  tab.click(role(:radio, "Friday Market"))
+  tab.click("Open the stall")
+  expect tab.count(css(".lamp")) == 0 and tab.count(css(".flag")) > 0
 }
