@@ -111,6 +111,7 @@ pub fn Circle.serve(edit self, shell: Shell, now: Int) -> Event {
 pub fn Circle.skip(edit self, now: Int) -> Event {
   require @has_taker()
   claim is_next(@places, old @turn, @turn) and @served == old @served
+  claim every place in 0..place_count { place == old @turn or @places[place] == old @places[place] }
 
   edit customer = @places[@turn] else panic("the turn is with a customer")
   what = customer.skip(now)
@@ -125,6 +126,9 @@ pub fn Circle.advance(edit self, service: Service) -> List<Event> {
   claim @turn == old @turn or is_next(@places, old @turn, @turn)
   claim if service.is_pouring and old @has_taker() { @turn == old @turn and @has_taker() }
   claim @served == old @served
+
+  // A bill that has been paid never changes.
+  claim @bills.size >= old @bills.size and @bills[..old @bills.size] == old @bills
 
   var events = List<Event>()
   for place in 0..place_count {

@@ -90,6 +90,14 @@ pub fn Customer.advance(edit self, service: Service) -> List<Happening> {
 
   claim @served == old @served and @person == old @person
 
+  // The plate is judged by the shells that were really eaten, and those that really collapsed.
+  claim if @plates == old @plates {
+    @plate.total_fill == old @plate.total_fill + (if can_bite { crisp[0].fill } else { 0 })
+      and @plate.mishaps == old @plate.mishaps + old @bowl.size - crisp.size
+  } else {
+    @plate == Plate {}
+  }
+
   // They order another plate exactly when they've swallowed the whole of one that pleased them,
   // and have room for more while the stall is open.
   spec kind = old @kind()

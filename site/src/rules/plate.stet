@@ -62,3 +62,9 @@ pub proof fn better_plates_please_more(worse: Plate, better: Plate, kind: Kind) 
   claim better.tip(kind) >= worse.tip(kind)
   claim if worse.pleases(kind) { better.pleases(kind) }
 }
+
+pub proof fn a_fuller_shell_never_pleases_less(plate: Plate, lighter: Fill, fuller: Fill) {
+  require lighter < fuller
+  claim plate.with_bite(fuller).total_fill > plate.with_bite(lighter).total_fill
+  claim plate.with_bite(fuller).mark() >= plate.with_bite(lighter).mark()
+}
