@@ -10,7 +10,6 @@ import ./panels/summary { Summary }
 import ./panels/top_bar { TopBar }
 import ./scene/preview { preview }
 import ./scene/scene { Scene }
-import ./sound
 
 fn key_down(event: KeyEvent) {
   controls.key_down(event)
@@ -18,12 +17,7 @@ fn key_down(event: KeyEvent) {
 }
 
 view Page() {
-  <main
-    class="street dark"
-    on.click={sound.wake()}
-    on.keydown={key_down(event)}
-    on.keyup={controls.key_up(event)}
-  >
+  <main class="street dark" on.keydown={key_down(event)} on.keyup={controls.key_up(event)}>
     <controls.HoldArea>
       if game.phase == :menu { <Scene stall={preview()}/> } else { <Scene stall={game.stall}/> }
     </controls.HoldArea>

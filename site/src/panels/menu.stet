@@ -2,8 +2,14 @@
 import ../commands
 import ../game
 import ../rules/evening { Evening }
+import ../sound
 import ./stars { Stars }
 import ./words { rupees }
+
+fn open_stall() {
+  sound.wake()
+  game.start()
+}
 
 pub view Menu() {
   <section class="menu">
@@ -25,7 +31,7 @@ pub view Menu() {
       for evening in Evening.all { <Choice evening={evening}/> }
     </fieldset>
     <div class="actions">
-      <button class="primary" autofocus on.click={game.start()}>"Open the stall"</button>
+      <button class="primary" autofocus on.click={open_stall()}>"Open the stall"</button>
       <button on.click={commands.run(:help)}>"How to play"</button>
     </div>
   </section>
