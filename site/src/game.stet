@@ -2,9 +2,9 @@
 import router
 import storage
 import ./rules/evening { Evening }
-import ./rules/stall { Stall }
 import ./rules/goals { Score }
 import ./rules/records { Records }
+import ./rules/stall { Stall }
 
 pub type Phase = menu | playing | paused | over
 

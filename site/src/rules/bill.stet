@@ -9,7 +9,6 @@ pub const shell_price = 5
 pub type Bill {
   pub readonly person: Person,
   pub readonly farewell: Farewell,
-  pub readonly plates: Int,
   pub readonly eaten: Int,
   pub readonly wasted: Int,
   pub readonly amount: Int,
@@ -26,7 +25,6 @@ pub fn Bill.of(customer: Customer, farewell: Farewell) -> Bill {
   Bill {
     person: customer.person,
     farewell,
-    plates: customer.plates,
     eaten: customer.eaten,
     wasted: customer.served - customer.eaten,
     amount: shell_price * customer.eaten,

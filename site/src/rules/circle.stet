@@ -67,8 +67,6 @@ fn settled(places: [Customer?], turn: Place) -> Place {
 
 pub fn Circle.has_taker(self) -> Bool { wants_shell(@places[@turn]) }
 
-pub fn Circle.next_turn(self) -> Place { next_after(@places, @turn) }
-
 pub fn Circle.is_empty(self) -> Bool { @places.all(guest => guest is none) }
 
 // The first empty place, going clockwise from `favorite`.

@@ -30,7 +30,7 @@ test "someone who has all of their plate gets no more turns" {
   for _ in 0..3 { expect serve_half(edit circle, 0) == :pinky }
   expect not circle.has_taker()
   _ = circle.join(:zoya, 5, 0)
-  expect circle.turn == 5 and circle.next_turn() == 5
+  expect circle.turn == 5
 }
 
 test "someone who walks off pays for what they ate, and the turn moves on" {
