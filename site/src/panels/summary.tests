@@ -50,3 +50,37 @@ test "the chart steps up at each bite, and drops at each mishap" {
   // The bites are at 3 and 4 seconds of the 120, and Kavya walks off at 9.
   expect tab.attribute(css(".round-chart path"), "d") == "M0 100 H15 V50 H20 V0 H45 V100 H600 V100"
 }
+
+// Does what the big button says for as long as `target` is on the page.
+fn follow_the_advice(tab: BrowserTab, target: Str) {
+  tab.set_frame_rate(10)
+  while tab.count(target) > 0 {
+    if tab.count(css(".advice-chewing")) == 0 {
+      hold(tab, 1100ms)
+    } else if tab.count(css(".face-ready, .face-cross")) > 0 {
+      tab.press("space")
+    }
+
+    wait(200ms)
+  }
+}
+
+fn column_total(tab: BrowserTab, column: Int) -> Int {
+  cells = tab.texts(css("tbody tr > :nth-child({column})"))
+  cells.sum(cell => cell.replace("₹", "").to_int() else panic("the cell isn't a number"))
+}
+
+test "following the advice earns three stars on Tuesday, and the totals match the table" {
+  set_time_limit(120s)
+  tab = open_stall()
+  follow_the_advice(tab, css(".goals li:not(.met)"))
+  expect tab.count(css(".goals .met")) == 3
+  follow_the_advice(tab, css(".hold"))
+  (eaten, tips) = (column_total(tab, 2), column_total(tab, 5))
+  expect column_total(tab, 4) == 5 * eaten
+  expect tab.texts(css(".sums dd")) == ["₹{5 * eaten}", "₹{tips}", "₹{5 * eaten + tips}"]
+  expect tab.count(css(".met")) == 3 and tab.count(css(".won")) == 3
+  expect tab.texts(css("h1")) == ["The best stall in town"]
+  tab.click("Choose an evening")
+  expect tab.count(css(".choice:nth-of-type(1) .won")) == 3
+}

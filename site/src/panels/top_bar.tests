@@ -23,6 +23,8 @@ test "ten shells in a row double the tips" {
   expect tab.texts(css(".round span")) == ["9"]
   hold(tab, 900ms)
   expect tab.texts(css(".round span")) == ["10", "tips ×2"]
+  hold(tab, 1900ms)
+  expect tab.texts(css(".round span")) == ["0"]
 }
 
 test "a bill is for the shells that were eaten, and leaves out one that went soggy" {
@@ -43,4 +45,7 @@ test "a good plate brings a tip at once, another order and progress toward the g
   expect tab.is_visible("One more plate!") and tab.count(part_of("kavya", ".dot.eaten")) == 0
   expect tab.texts(css(".tip")) == ["₹6 tip"] and takings(tab) == ["₹6"]
   expect tab.texts(css(".goals b")) == ["6", "2", "1"]
+  wait(9s)
+  expect tab.texts(css(".slip:first-child > *"))
+    == ["Kavya", "4 × ₹5 = ₹20", "Walked off", "₹6 tip"]
 }

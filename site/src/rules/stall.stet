@@ -28,7 +28,9 @@ pub type Stall {
   }
 
 pub fn Stall.new(evening: Evening, guests: List<Guest>) -> Stall {
-  Stall { evening, to_come: guests }
+  var stall = Stall { evening, to_come: guests }
+  stall.admit_guest()
+  stall
 }
 
 pub fn Stall.is_open(self) -> Bool { @now < closing_time }

@@ -53,10 +53,10 @@ test "a fifth person waits in line on Tuesday, until somebody leaves" {
   var stall = stall_with([:meena, :imran, :lata, :dadaji, :bheem])
   expect stall.line_length() == 1
 
-  // Imran gives up at 8,420.
-  stall.advance_to(9810)
+  // Imran gives up at 8,410.
+  stall.advance_to(9800)
   expect stall.line_length() == 1
-  stall.advance_to(9820)
+  stall.advance_to(9810)
   expect stall.line_length() == 0 and stall.circle.places[1]?.person == :bheem
 }
 

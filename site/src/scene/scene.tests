@@ -28,3 +28,17 @@ test "Friday has bunting, and none of Diwali's lamps" {
   tab.click("Open the stall")
   expect tab.count(css(".lamp")) == 0 and tab.count(css(".flag")) > 0
 }
+
+test "the line is drawn with a figure for each person in it" {
+  tab = open_muted("/?crowd=1")
+  tab.set_frame_rate(10)
+  tab.click(role(:radio, "Diwali Night"))
+  tab.click("Open the stall")
+  expect tab.count(css(".in-line")) == 0
+  while tab.count(css(".in-line")) < 2 and tab.count(css(".hold")) > 0 {
+    hold(tab, 1s)
+    wait(200ms)
+  }
+
+  expect tab.texts(css(".line-length")) == ["2 in line"]
+}
