@@ -18,7 +18,7 @@
 }
 
 /* The look's own parts, such as dialogs, buttons and the table, take the street's colors. */
-.street {
+:root.dark {
   --background: #26132f;
   --popover: #26132f;
   --foreground: #fff3dc;

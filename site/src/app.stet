@@ -17,7 +17,7 @@ fn key_down(event: KeyEvent) {
 }
 
 view Page() {
-  <main class="street dark" on.keydown={key_down(event)} on.keyup={controls.key_up(event)}>
+  <main class="street" on.keydown={key_down(event)} on.keyup={controls.key_up(event)}>
     <controls.HoldArea>
       if game.phase == :menu { <Scene stall={preview()}/> } else { <Scene stall={game.stall}/> }
     </controls.HoldArea>
