@@ -66,6 +66,66 @@ test "an evening with nobody served ends at closing time, with nothing taken" {
   expect stall.is_over() and stall.now == closing_time and stall.takings() == 0
 }
 
+fn guest_at(person: Person, arrives_at: Int) -> Guest { Guest { person, arrives_at, favorite: 0 } }
+
+test "at nine the line goes home, though places come free" {
+  late = [Person.imran, :priya, :joseph, :dadaji, :bheem]
+  var stall = Stall(:tuesday, late.map(person => guest_at(person, 119_000)))
+  stall.advance_to(119_990)
+  expect stall.line_length() == 1
+  stall.advance_to(120_000)
+  expect stall.line_length() == 0 and not stall.is_over()
+
+  // The commuters walk off more than four seconds before Dadaji does.
+  stall.advance_to(500_000)
+  expect stall.circle.bills.map(bill => bill.person) == [:imran, :priya, :joseph, :dadaji]
+}
+
+test "the last moment to step up is just before nine" {
+  (arrives_at, bills) = each((119_990, 1), (119_991, 0))
+  var stall = Stall(:tuesday, [guest_at(:zoya, arrives_at)])
+  stall.advance_to(500_000)
+  expect stall.circle.bills.size == bills
+}
+
+// Fills a shell to the brim for someone who's alone, and waits until they've swallowed it.
+fn feed(edit stall: Stall) {
+  hold(edit stall, 1200)
+  pass(edit stall, 10)
+  while stall.circle.places[0] is some(customer) and customer.is_chewing(stall.now) {
+    pass(edit stall, 10)
+  }
+}
+
+fn plates_finished(stall: Stall) -> List<Happening> {
+  stall.diary.map(event => event.what).filter(what => what is :finished(_, _))
+}
+
+test "a plate that ends before nine brings another, and one that ends at nine is the last" {
+  (ends_at, finished) = each(
+    (119_990, Happening.finished(:another, 6)),
+    (120_000, Happening.finished(:leave(:closing_time), 6)),
+  )
+
+  // Each of Imran's four shells takes 4,210 ms to pour, reach him and be swallowed.
+  arrives_at = ends_at - 4 * 4210
+  var stall = Stall(:tuesday, [guest_at(:imran, arrives_at)])
+  stall.advance_to(arrives_at)
+  for _ in 0..4 { feed(edit stall) }
+  expect stall.now == ends_at and plates_finished(stall) == [finished]
+}
+
+test "a tip goes by the present round, so it falls again after a break" {
+  var stall = stall_with([:bheem])
+  for _ in 0..12 { feed(edit stall) }
+  hold(edit stall, 1800)
+  for _ in 0..6 { feed(edit stall) }
+  expect stall.round == Round { length: 6, longest: 12 }
+  expect plates_finished(stall)
+    == [:finished(:another, 6), :finished(:another, 12), :finished(:leave(:full), 6)]
+  expect (stall.billed(), stall.tips(), stall.takings()) == (90, 24, 114)
+}
+
 type Span = Int where 0 <= it <= 2000
 
 test "however it's played, each bill matches what the diary saw that person eat" (
