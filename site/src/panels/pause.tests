@@ -37,6 +37,22 @@ test "leaving the tab in the middle of a pour pauses, and serves nobody" {
   expect eaten_by(tab, "kavya") == 0 and tab.count(css(".percent")) + tab.count(css(".bubble")) == 0
 }
 
+test "a pause doesn't lose someone who was waiting only for the shell in the hand" {
+  tab = open_stall()
+
+  // Kavya's patience runs out at 8.4 seconds, in the middle of this pour.
+  wait(7900ms)
+  tab.key_down("space")
+  wait(800ms)
+  tab.press("p")
+  tab.key_up("space")
+  tab.click("Carry on")
+  wait(500ms)
+  expect whose_turn(tab) == ["Kavya"]
+  hold(tab, 800ms)
+  expect eaten_by(tab, "kavya") == 1 and tab.count(css(".slip")) == 0
+}
+
 test "starting again resets the clock, and giving up records nothing" {
   tab = open_stall()
   wait(5s)

@@ -118,6 +118,13 @@ pub fn Circle.skip(edit self, now: Int) -> Event {
   event
 }
 
+pub fn Circle.ask_to_wait(edit self, now: Int) {
+  require @has_taker()
+
+  edit customer = @places[@turn] else panic("the turn is with a customer")
+  customer.wait_for_another(now)
+}
+
 // Lets everyone do what's due at this instant.
 pub fn Circle.advance(edit self, service: Service) -> List<Event> {
   claim @turn == old @turn or not wants_shell(@places[old @turn])

@@ -11,6 +11,9 @@ pub const extra_patience = 5000
 // Someone who has only just swallowed doesn't mind being skipped.
 pub const snub_grace = 500
 
+// When a shell is put down, the person that it was for waits at least this long for another.
+pub const put_down_grace = 1000
+
 pub type Customer {
   pub readonly person: Person,
   pub readonly plates: Int = 1,
@@ -71,6 +74,10 @@ pub fn Customer.skip(edit self, now: Int) -> Happening {
   if not @minds_skip(now) { return :skipped }
   @plate = @plate.with_mishaps(1)
   :mishap(:snubbed)
+}
+
+pub fn Customer.wait_for_another(edit self, now: Int) {
+  @gives_up_at = max(@gives_up_at, now + put_down_grace)
 }
 
 // What a customer needs to know about the stall, at one instant.

@@ -90,8 +90,11 @@ pub fn Stall.release(edit self) {
   @note(event)
 }
 
-// Gives up the shell in the hand, without serving or skipping anybody.
-pub fn Stall.put_down(edit self) { @pressed_at = none }
+// Gives up the shell in the hand, without serving or skipping anybody. It may have been all that
+// kept someone from walking off, so they allow time to start another.
+pub fn Stall.put_down(edit self) {
+  if @pressed_at.take() is not none { @circle.ask_to_wait(@now) }
+}
 
 pub fn Stall.advance_to(edit self, time: Int) {
   while @now + tick <= time and not @is_over() { @step() }

@@ -49,6 +49,22 @@ test "pressing again doesn't start the shell over, and putting it down serves no
   expect latest(stall) == (:zoya, :arrived)
 }
 
+test "someone whose shell is put down waits at least a second more" {
+  // Imran would give up at 8,400.
+  (pressed_at, leaves_at) = each((8000, 9800), (7000, 8800), (1000, 8400))
+  var stall = stall_with([:imran])
+  stall.advance_to(pressed_at)
+  stall.press()
+  pass(edit stall, 800)
+  stall.put_down()
+
+  // With nothing in the hand, this buys no more time.
+  pass(edit stall, 500)
+  stall.put_down()
+  stall.advance_to(20_000)
+  expect stall.diary[1..].map(it => (it.at, it.what)) == [(leaves_at, :mishap(:walked_off))]
+}
+
 test "a fifth person waits in line on Tuesday, until somebody leaves" {
   var stall = stall_with([:meena, :imran, :lata, :dadaji, :bheem])
   expect stall.line_length() == 1
