@@ -10,6 +10,10 @@ import ./panels/summary { Summary }
 import ./panels/top_bar { TopBar }
 import ./scene/preview { preview }
 import ./scene/scene { Scene }
+import ./sound
+
+// Nothing is written to the browser's storage but the closing of an evening, and muting.
+claim never uses Storage.set except [game.close_up, sound.toggle]
 
 fn key_down(event: KeyEvent) {
   controls.key_down(event)

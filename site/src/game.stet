@@ -2,7 +2,6 @@
 import router
 import storage
 import ./rules/evening { Evening }
-import ./rules/goals { Score }
 import ./rules/records { Records }
 import ./rules/stall { Stall }
 
@@ -85,7 +84,7 @@ task run_clock {
 }
 
 fn close_up() {
-  (played, score) = (@stall.evening, Score.of(@stall))
-  @records.change(it => it.add(played, score))
+  played = @stall
+  @records.change(it => it.add_played(played))
   @phase = :over
 }

@@ -13,6 +13,9 @@ pub table targets(evening: Evening) -> Score {
 }
 
 pub fn Score.of(stall: Stall) -> Score {
+  claim result.takings == stall.takings() and result.round == stall.round.longest
+  claim result.seconds == stall.diary.count(event => event.what is :finished(:another, _))
+
   seconds = stall.diary.count(event => event.what is :finished(:another, _))
   Score { takings: stall.takings(), round: stall.round.longest, seconds }
 }
@@ -29,4 +32,12 @@ pub fn Score.meets(self, goal: Goal, evening: Evening) -> Bool {
   @toward(goal) >= targets(evening).toward(goal)
 }
 
-pub fn Score.stars(self, evening: Evening) -> Int { Goal.all.count(goal => @meets(goal, evening)) }
+pub fn Score.stars(self, evening: Evening) -> Int {
+  spec target = targets(evening)
+  claim result
+    == [@takings >= target.takings, @round >= target.round, @seconds >= target.seconds].count(
+      is_met => is_met
+    )
+
+  Goal.all.count(goal => @meets(goal, evening))
+}
