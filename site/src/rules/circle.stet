@@ -3,14 +3,14 @@ import ./bill { Bill }
 import ./customer { Customer, Service }
 import ./happening { Happening }
 import ./people { Person }
-import ./shell { Shell }
+import ./shell { Shell, Time }
 
 pub const place_count = 6
 
 // Places are numbered clockwise.
 pub type Place = Int where 0 <= it < place_count
 
-pub data Event { at: Int, place: Place, person: Person, what: Happening }
+pub data Event { at: Time, place: Place, person: Person, what: Happening }
 
 pub type Circle {
   pub readonly places: List<Customer?>,
@@ -81,7 +81,7 @@ pub fn Circle.free_place(self, favorite: Place) -> Place? {
   none
 }
 
-pub fn Circle.join(edit self, person: Person, place: Place, now: Int) -> Event {
+pub fn Circle.join(edit self, person: Person, place: Place, now: Time) -> Event {
   require @places[place] is none
 
   // A newcomer never takes the turn from someone who's waiting.
@@ -92,7 +92,7 @@ pub fn Circle.join(edit self, person: Person, place: Place, now: Int) -> Event {
   Event { at: now, place, person, what: :arrived }
 }
 
-pub fn Circle.serve(edit self, shell: Shell, now: Int) -> Event {
+pub fn Circle.serve(edit self, shell: Shell, now: Time) -> Event {
   require @has_taker()
   claim is_next(@places, old @turn, @turn)
   claim served_to(@places[old @turn]) == served_to(old @places[old @turn]) + 1
@@ -106,7 +106,7 @@ pub fn Circle.serve(edit self, shell: Shell, now: Int) -> Event {
   event
 }
 
-pub fn Circle.skip(edit self, now: Int) -> Event {
+pub fn Circle.skip(edit self, now: Time) -> Event {
   require @has_taker()
   claim is_next(@places, old @turn, @turn) and @served == old @served
   claim every place in 0..place_count { place == old @turn or @places[place] == old @places[place] }
@@ -118,7 +118,7 @@ pub fn Circle.skip(edit self, now: Int) -> Event {
   event
 }
 
-pub fn Circle.ask_to_wait(edit self, now: Int) {
+pub fn Circle.ask_to_wait(edit self, now: Time) {
   require @has_taker()
 
   edit customer = @places[@turn] else panic("the turn is with a customer")

@@ -3,7 +3,7 @@
 import ./happening { Happening }
 import ./people { Kind, Person }
 import ./plate { Farewell, Plate }
-import ./shell { Shell, swallow_time }
+import ./shell { Shell, Time, swallow_time }
 
 // The first shell of a plate may be a whole lap away, so people wait this much longer for it.
 pub const extra_patience = 5000
@@ -23,7 +23,7 @@ pub type Customer {
   pub readonly eaten: Int = 0,
   pub readonly wasted: Int = 0,
   pub readonly tip: Int = 0,
-  pub readonly bit_at: Int,
+  pub readonly bit_at: Time,
   pub readonly free_at: Int,
   pub readonly gives_up_at: Int,
   pub readonly farewell: Farewell? = none,
@@ -35,7 +35,7 @@ pub type Customer {
   claim 1 <= @plates <= @person.kind.appetite
   claim @eaten == (@plates - 1) * @person.kind.plate_size + @plate.eaten
 
-pub fn Customer.new(person: Person, now: Int) -> Customer {
+pub fn Customer.new(person: Person, now: Time) -> Customer {
   gives_up_at = now + person.kind.patience + extra_patience
   Customer { person, bit_at: now, free_at: now, gives_up_at }
 }
@@ -46,17 +46,17 @@ pub fn Customer.shells_to_come(self) -> Int { @kind().plate_size - @plate.eaten 
 
 pub fn Customer.wants_shell(self) -> Bool { @shells_to_come() > 0 }
 
-pub fn Customer.is_chewing(self, now: Int) -> Bool { now < @free_at }
+pub fn Customer.is_chewing(self, now: Time) -> Bool { now < @free_at }
 
 // How much is left, out of 1,000, of their mouthful or else of their patience.
-pub fn Customer.timer_left(self, now: Int) -> Int {
+pub fn Customer.timer_left(self, now: Time) -> Int {
   (from, to) = if @is_chewing(now) { (@bit_at, @free_at) } else { (@free_at, @gives_up_at) }
   max(to - now, 0) * 1000 / (to - from)
 }
 
-pub fn Customer.is_about_to_leave(self, now: Int) -> Bool { @gives_up_at - now < 2000 }
+pub fn Customer.is_about_to_leave(self, now: Time) -> Bool { @gives_up_at - now < 2000 }
 
-pub fn Customer.minds_skip(self, now: Int) -> Bool {
+pub fn Customer.minds_skip(self, now: Time) -> Bool {
   claim if @is_chewing(now) or not @bowl.is_empty() { not result }
 
   @bowl.is_empty() and now >= @free_at + snub_grace
@@ -70,18 +70,18 @@ pub fn Customer.receive(edit self, shell: Shell) {
   @served += 1
 }
 
-pub fn Customer.skip(edit self, now: Int) -> Happening {
+pub fn Customer.skip(edit self, now: Time) -> Happening {
   if not @minds_skip(now) { return :skipped }
   @plate = @plate.with_mishaps(1)
   :mishap(:snubbed)
 }
 
-pub fn Customer.wait_for_another(edit self, now: Int) {
+pub fn Customer.wait_for_another(edit self, now: Time) {
   @gives_up_at = max(@gives_up_at, now + put_down_grace)
 }
 
 // What a customer needs to know about the stall, at one instant.
-pub data Service { now: Int, is_open: Bool = true, tip_rate: Int = 1, is_pouring: Bool = false }
+pub data Service { now: Time, is_open: Bool = true, tip_rate: Int = 1, is_pouring: Bool = false }
 
 // Does whatever is due at this instant. `is_pouring` is true if the shell in the vendor's hand is
 // for this customer, who won't walk away from it.
@@ -133,7 +133,7 @@ pub fn Customer.advance(edit self, service: Service) -> List<Happening> {
   happenings
 }
 
-fn Customer.drop_collapsed(edit self, now: Int) -> Size {
+fn Customer.drop_collapsed(edit self, now: Time) -> Size {
   before = @bowl.size
   @bowl.retain(shell => shell.is_crisp(now))
   collapsed = before - @bowl.size
@@ -142,7 +142,7 @@ fn Customer.drop_collapsed(edit self, now: Int) -> Size {
   collapsed
 }
 
-fn Customer.bite(edit self, now: Int) -> Happening {
+fn Customer.bite(edit self, now: Time) -> Happening {
   require not @bowl.is_empty()
 
   shell = @bowl.remove(0)

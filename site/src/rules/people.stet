@@ -1,7 +1,9 @@
 // Who comes to the stall, and how each of them eats.
 import ./shell { Fill, Slowness }
 
-pub type PlateSize = Int where 3 <= it <= 8
+pub const largest_plate = 8
+
+pub type PlateSize = Int where 3 <= it <= largest_plate
 pub type Appetite = Int where 1 <= it <= 4
 
 // - `plate_size` is how many shells they have to a plate.

@@ -1,6 +1,6 @@
 // A plate is a run of shells that someone has ordered. How it went decides their tip, and whether
 // they ask for another.
-import ./people { Kind }
+import ./people { Kind, largest_plate }
 import ./shell { Fill }
 
 // What a soggy shell or a missed turn takes off a plate's mark.
@@ -8,10 +8,13 @@ pub const mishap_penalty = 15
 
 pub type Mark = Int where 0 <= it <= 100
 
-pub data Plate { eaten: Int = 0, total_fill: Int = 0, mishaps: Int = 0 }
-  where eaten >= 0 and 0 <= total_fill <= 100 * eaten and mishaps >= 0
+pub data Plate { eaten: Int = 0, total_fill: Int = 0, mishaps: Size = 0 }
+  where 0 <= eaten <= largest_plate and 0 <= total_fill <= 100 * eaten
 
 pub fn Plate.with_bite(self, fill: Fill) -> Plate {
+  require @eaten < largest_plate
+  claim never panics
+
   Plate { eaten: @eaten + 1, total_fill: @total_fill + fill, mishaps: @mishaps }
 }
 
@@ -21,11 +24,15 @@ pub fn Plate.with_mishaps(self, count: Size) -> Plate {
 
 // How much the plate has pleased so far: its average fill, less its mishaps.
 pub fn Plate.mark(self) -> Mark {
+  claim never panics
+
   if @eaten == 0 { return 0 }
   max(@total_fill / @eaten - mishap_penalty * @mishaps, 0)
 }
 
 pub fn Plate.pleases(self, kind: Kind) -> Bool {
+  claim never panics
+
   // Even brimming shells can't make up for four mishaps, and a flawless plate pleases anybody.
   claim if @mishaps >= 4 or @eaten == 0 { not result }
   claim if @mishaps == 0 and @eaten > 0 { result == (@total_fill >= kind.standard * @eaten) }
@@ -35,6 +42,7 @@ pub fn Plate.pleases(self, kind: Kind) -> Bool {
 
 // In rupees, before the round multiplies it.
 pub fn Plate.tip(self, kind: Kind) -> Int {
+  claim never panics
   claim (result > 0) == @pleases(kind)
   claim 0 <= result <= 6
 
@@ -64,7 +72,7 @@ pub proof fn better_plates_please_more(worse: Plate, better: Plate, kind: Kind) 
 }
 
 pub proof fn a_fuller_shell_never_pleases_less(plate: Plate, lighter: Fill, fuller: Fill) {
-  require lighter < fuller
+  require lighter < fuller and plate.eaten < largest_plate
   claim plate.with_bite(fuller).total_fill > plate.with_bite(lighter).total_fill
   claim plate.with_bite(fuller).mark() >= plate.with_bite(lighter).mark()
 }

@@ -1,5 +1,9 @@
 // One shell: how it fills, how long it takes to swallow, and when it collapses.
-// All times in the rules are milliseconds, counted from when the stall opened.
+
+// All times in the rules are milliseconds, counted from when the stall opened. The page's clock is
+// a float, which can't count them past 2^53.
+pub const latest_time = 1 << 53
+pub type Time = Int where 0 <= it <= latest_time
 
 // A press that's shorter than this is a tap.
 pub const tap_time = 200
@@ -13,11 +17,12 @@ pub type Fill = Int where 0 <= it <= 100
 // How long someone takes to swallow, in percent of the usual time.
 pub type Slowness = Int where 50 <= it <= 300
 
-pub data Shell { fill: Fill, filled_at: Int }
+pub data Shell { fill: Fill, filled_at: Time }
 
 // The shell in the vendor's hand. Once it's at the brim it takes no more, and starts to wait.
-pub fn poured(since: Int, now: Int) -> Shell {
+pub fn poured(since: Time, now: Time) -> Shell {
   require since <= now
+  claim never panics
   claim (result.fill == 100) == (now - since >= pour_time)
   claim result.filled_at == min(now, since + pour_time)
 
@@ -33,13 +38,14 @@ pub fn swallow_time(fill: Fill, slowness: Slowness) -> Int { (1200 + 28 * fill) 
 pub fn Shell.collapses_at(self) -> Int { @filled_at + crisp_time(@fill) }
 
 pub fn Shell.is_crisp(self, now: Int) -> Bool {
+  claim never panics
   claim result == (now - @filled_at < crisp_time(@fill))
 
   now < @collapses_at()
 }
 
 // How far the shell has gone toward collapsing, from 0 to 100.
-pub fn Shell.sogginess(self, now: Int) -> Int {
+pub fn Shell.sogginess(self, now: Time) -> Int {
   claim (result == 100) == not @is_crisp(now)
 
   ((now - @filled_at) * 100 / crisp_time(@fill)).clamp(0, 100)
@@ -51,7 +57,7 @@ pub proof fn fuller_shells_are_slower_and_weaker(lighter: Fill, fuller: Fill, sl
   claim crisp_time(fuller) < crisp_time(lighter)
 }
 
-pub proof fn holding_longer_never_fills_less(since: Int, sooner: Int, later: Int) {
+pub proof fn holding_longer_never_fills_less(since: Time, sooner: Time, later: Time) {
   require since <= sooner <= later
   claim poured(since, sooner).fill <= poured(since, later).fill
 }

@@ -4,7 +4,7 @@ import ./circle { Circle, Event, is_next }
 import ./customer { Service }
 import ./evening { Evening, Guest, closing_time }
 import ./round { Round }
-import ./shell { Shell, poured, tap_time }
+import ./shell { Shell, Time, latest_time, poured, tap_time }
 
 // Time moves in steps of this size, so an evening goes the same way at any frame rate.
 pub const tick = 10
@@ -15,9 +15,9 @@ pub const leaving_time = 1400
 pub type Stall {
   pub readonly evening: Evening,
   pub readonly to_come: List<Guest>,
-  pub readonly now: Int = 0,
+  pub readonly now: Time = 0,
   pub readonly circle: Circle = Circle(),
-  pub readonly pressed_at: Int? = none,
+  pub readonly pressed_at: Time? = none,
   pub readonly round: Round = Round {},
   pub readonly diary: List<Event> = [],
   next_entry_at: Int = 0,
@@ -96,11 +96,13 @@ pub fn Stall.put_down(edit self) {
   if @pressed_at.take() is not none { @circle.ask_to_wait(@now) }
 }
 
-pub fn Stall.advance_to(edit self, time: Int) {
+pub fn Stall.advance_to(edit self, time: Time) {
   while @now + tick <= time and not @is_over() { @step() }
 }
 
 fn Stall.step(edit self) {
+  require @now + tick <= latest_time
+
   // Time alone serves nobody, and never changes who a shell in the hand is for.
   claim @circle.served == old @circle.served
   claim if @pressed_at is not none { @circle.turn == old @circle.turn }
