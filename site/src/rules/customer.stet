@@ -36,6 +36,11 @@ pub type Customer {
   claim @eaten == (@plates - 1) * @person.kind.plate_size + @plate.eaten
 
 pub fn Customer.new(person: Person, now: Time) -> Customer {
+  // They start with an empty mouth, and owe nothing.
+  claim result.person == person and result.served == 0 and result.tip == 0
+  claim result.plate == Plate {} and result.free_at == now and result.farewell is none
+  claim result.gives_up_at == now + person.kind.patience + 5000
+
   gives_up_at = now + person.kind.patience + extra_patience
   Customer { person, bit_at: now, free_at: now, gives_up_at }
 }
@@ -44,7 +49,12 @@ pub fn Customer.kind(self) -> Kind { @person.kind }
 
 pub fn Customer.shells_to_come(self) -> Int { @kind().plate_size - @plate.eaten - @bowl.size }
 
-pub fn Customer.wants_shell(self) -> Bool { @shells_to_come() > 0 }
+pub fn Customer.wants_shell(self) -> Bool {
+  // A shell that collapsed is owed again.
+  claim result == (@served - @wasted < @plates * @person.kind.plate_size)
+
+  @shells_to_come() > 0
+}
 
 pub fn Customer.is_chewing(self, now: Time) -> Bool { now < @free_at }
 
@@ -58,6 +68,7 @@ pub fn Customer.is_about_to_leave(self, now: Time) -> Bool { @gives_up_at - now 
 
 pub fn Customer.minds_skip(self, now: Time) -> Bool {
   claim if @is_chewing(now) or not @bowl.is_empty() { not result }
+  claim result == (@bowl.is_empty() and now - @free_at >= 500)
 
   @bowl.is_empty() and now >= @free_at + snub_grace
 }
@@ -71,6 +82,8 @@ pub fn Customer.receive(edit self, shell: Shell) {
 }
 
 pub fn Customer.skip(edit self, now: Time) -> Happening {
+  claim result == if old @minds_skip(now) { :mishap(:snubbed) } else { :skipped }
+
   if not @minds_skip(now) { return :skipped }
   @plate = @plate.with_mishaps(1)
   :mishap(:snubbed)

@@ -25,6 +25,7 @@ pub fn Plate.with_mishaps(self, count: Size) -> Plate {
 // How much the plate has pleased so far: its average fill, less its mishaps.
 pub fn Plate.mark(self) -> Mark {
   claim never panics
+  claim result == if @eaten == 0 { 0 } else { max(@total_fill / @eaten - 15 * @mishaps, 0) }
 
   if @eaten == 0 { return 0 }
   max(@total_fill / @eaten - mishap_penalty * @mishaps, 0)
@@ -32,6 +33,7 @@ pub fn Plate.mark(self) -> Mark {
 
 pub fn Plate.pleases(self, kind: Kind) -> Bool {
   claim never panics
+  claim result == (@eaten > 0 and @total_fill >= (kind.standard + 15 * @mishaps) * @eaten)
 
   // Even brimming shells can't make up for four mishaps, and a flawless plate pleases anybody.
   claim if @mishaps >= 4 or @eaten == 0 { not result }
@@ -46,6 +48,9 @@ pub fn Plate.tip(self, kind: Kind) -> Int {
   claim (result > 0) == @pleases(kind)
   claim 0 <= result <= 6
 
+  // A mark in the fifties earns ₹1, one in the sixties ₹2, and so on.
+  claim if @pleases(kind) { result == @mark() / 10 - 4 }
+
   if @pleases(kind) { 1 + (@mark() - 50) / 10 } else { 0 }
 }
 
@@ -56,6 +61,8 @@ pub type Verdict = another | leave(Farewell)
 pub fn Plate.verdict(self, kind: Kind, plates: Int, is_open: Bool) -> Verdict {
   claim (result == :another) == (@pleases(kind) and plates < kind.appetite and is_open)
   claim result != :leave(:fed_up)
+  claim (result == :leave(:unimpressed)) == not @pleases(kind)
+  claim (result == :leave(:full)) == (@pleases(kind) and plates >= kind.appetite)
 
   if not @pleases(kind) { return :leave(:unimpressed) }
   if plates >= kind.appetite { return :leave(:full) }

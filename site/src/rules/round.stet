@@ -10,6 +10,7 @@ pub data Round { length: Int = 0, longest: Int = 0 } where 0 <= length <= longes
 pub fn Round.after(self, happening: Happening) -> Round {
   claim (result.length > @length) == (happening is :ate(_))
   claim if happening is :mishap(_) { result.length == 0 } else { result.length >= @length }
+  claim result.length <= @length + 1
   claim result.longest == max(@longest, result.length)
 
   length = match happening {
@@ -21,4 +22,8 @@ pub fn Round.after(self, happening: Happening) -> Round {
   Round { length, longest: max(@longest, length) }
 }
 
-pub fn Round.tip_rate(self) -> Int { min(1 + @length / step, top_rate) }
+pub fn Round.tip_rate(self) -> Int {
+  claim result == 1 + [10, 20, 30].count(mark => @length >= mark)
+
+  min(1 + @length / step, top_rate)
+}

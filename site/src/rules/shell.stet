@@ -24,6 +24,7 @@ pub fn poured(since: Time, now: Time) -> Shell {
   require since <= now
   claim never panics
   claim (result.fill == 100) == (now - since >= pour_time)
+  claim result.fill == min((now - since) / 12, 100)
   claim result.filled_at == min(now, since + pour_time)
 
   held = min(now - since, pour_time)
@@ -31,9 +32,19 @@ pub fn poured(since: Time, now: Time) -> Shell {
 }
 
 // How long a shell can wait before it collapses.
-pub fn crisp_time(fill: Fill) -> Int { 600 + 40 * (100 - fill) }
+pub fn crisp_time(fill: Fill) -> Int {
+  // It falls evenly, from 4.6 seconds for an empty shell to 0.6 for a brimming one.
+  claim 100 * result == 4600 * (100 - fill) + 600 * fill
 
-pub fn swallow_time(fill: Fill, slowness: Slowness) -> Int { (1200 + 28 * fill) * slowness / 100 }
+  600 + 40 * (100 - fill)
+}
+
+pub fn swallow_time(fill: Fill, slowness: Slowness) -> Int {
+  // The usual time rises evenly, from 1.2 seconds for an empty shell to 4 for a brimming one.
+  claim result == (1200 * (100 - fill) + 4000 * fill) * slowness / 10_000
+
+  (1200 + 28 * fill) * slowness / 100
+}
 
 pub fn Shell.collapses_at(self) -> Int { @filled_at + crisp_time(@fill) }
 
