@@ -1,6 +1,6 @@
 // The places round the stall, whose turn it is, and the bills of those who have gone.
 import ./bill { Bill }
-import ./customer { Customer, Service }
+import ./customer { Customer, Service, is_asked_to_wait, is_given, is_skipped }
 import ./happening { Happening }
 import ./people { Person }
 import ./shell { Shell, Time }
@@ -46,6 +46,28 @@ pub spec fn is_next(places: [Customer?], from: Place, to: Place) -> Bool {
   }
 }
 
+// Only the person at this place has changed, and nobody has paid.
+pub spec fn changes_only(before: Circle, after: Circle, place: Place) -> Bool {
+  after.bills == before.bills and every other in 0..place_count {
+    other == place or after.places[other] == before.places[other]
+  }
+}
+
+// The event for something that happens to the person whose turn it is.
+pub spec fn Circle.event_at_turn(self, at: Time, what: Happening) -> Event {
+  require @has_taker()
+
+  Event { at, place: @turn, person: @places[@turn]?.person else never, what }
+}
+
+// A skip is a mishap just when that person minds it.
+pub spec fn Circle.skip_event(self, at: Time) -> Event {
+  require @has_taker()
+
+  is_snub = @places[@turn] is some(customer) and customer.minds_skip(at)
+  @event_at_turn(at, if is_snub { :mishap(:snubbed) } else { :skipped })
+}
+
 fn next_after(places: [Customer?], from: Place) -> Place {
   require places.size == place_count
   claim is_next(places, from, result)
@@ -72,6 +94,7 @@ pub fn Circle.is_empty(self) -> Bool { @places.all(guest => guest is none) }
 // The first empty place, going clockwise from `favorite`.
 pub fn Circle.free_place(self, favorite: Place) -> Place? {
   claim if result is some(place) { @places[place] is none }
+  claim (result is none) == every guest in @places { guest is not none }
 
   for step in 0..place_count {
     place = (favorite + step) % place_count
@@ -83,6 +106,8 @@ pub fn Circle.free_place(self, favorite: Place) -> Place? {
 
 pub fn Circle.join(edit self, person: Person, place: Place, now: Time) -> Event {
   require @places[place] is none
+  claim @places[place] == Customer(person, now) and changes_only(old self, self, place)
+  claim result == Event { at: now, place, person, what: :arrived }
 
   // A newcomer never takes the turn from someone who's waiting.
   claim if old @has_taker() { @turn == old @turn and @has_taker() }
@@ -96,7 +121,9 @@ pub fn Circle.serve(edit self, shell: Shell, now: Time) -> Event {
   require @has_taker()
   claim is_next(@places, old @turn, @turn)
   claim served_to(@places[old @turn]) == served_to(old @places[old @turn]) + 1
-  claim every place in 0..place_count { place == old @turn or @places[place] == old @places[place] }
+  claim is_given(old @places[old @turn], @places[old @turn], shell)
+  claim changes_only(old self, self, old @turn)
+  claim result == (old self).event_at_turn(now, :served(shell.fill))
 
   edit customer = @places[@turn] else panic("the turn is with a customer")
   customer.receive(shell)
@@ -109,7 +136,9 @@ pub fn Circle.serve(edit self, shell: Shell, now: Time) -> Event {
 pub fn Circle.skip(edit self, now: Time) -> Event {
   require @has_taker()
   claim is_next(@places, old @turn, @turn) and @served == old @served
-  claim every place in 0..place_count { place == old @turn or @places[place] == old @places[place] }
+  claim is_skipped(old @places[old @turn], @places[old @turn], now)
+  claim changes_only(old self, self, old @turn)
+  claim result == (old self).skip_event(now)
 
   edit customer = @places[@turn] else panic("the turn is with a customer")
   what = customer.skip(now)
@@ -120,6 +149,8 @@ pub fn Circle.skip(edit self, now: Time) -> Event {
 
 pub fn Circle.ask_to_wait(edit self, now: Time) {
   require @has_taker()
+  claim is_asked_to_wait(old @places[@turn], @places[@turn], now)
+  claim changes_only(old self, self, @turn) and @turn == old @turn
 
   edit customer = @places[@turn] else panic("the turn is with a customer")
   customer.wait_for_another(now)

@@ -67,21 +67,41 @@ pub fn Customer.timer_left(self, now: Time) -> Int {
 pub fn Customer.is_about_to_leave(self, now: Time) -> Bool { @gives_up_at - now < 2000 }
 
 pub fn Customer.minds_skip(self, now: Time) -> Bool {
+  claim never panics
   claim if @is_chewing(now) or not @bowl.is_empty() { not result }
   claim result == (@bowl.is_empty() and now - @free_at >= 500)
 
-  @bowl.is_empty() and now >= @free_at + snub_grace
+  @bowl.is_empty() and now - snub_grace >= @free_at
+}
+
+// This very shell has gone to the back of their bowl, and nothing else about them has changed.
+pub spec fn is_given(before: Customer?, after: Customer?, shell: Shell) -> Bool {
+  before is some(was)
+    and after is some(is_now)
+    and is_now.bowl == was.bowl + [shell]
+    and is_now == Customer { ..was, bowl: is_now.bowl, served: was.served + 1 }
 }
 
 pub fn Customer.receive(edit self, shell: Shell) {
   require @wants_shell()
   claim @bowl == old @bowl + [shell] and @eaten == old @eaten
+  claim is_given(old self, self, shell)
 
   @bowl.push(shell)
   @served += 1
 }
 
+// A missed turn counts against their plate, and any other skip leaves them as they were.
+pub spec fn is_skipped(before: Customer?, after: Customer?, now: Time) -> Bool {
+  before is some(was)
+    and after is some(is_now)
+    and is_now == Customer { ..was, plate: is_now.plate }
+    and is_now.plate.total_fill == was.plate.total_fill
+    and is_now.plate.mishaps == was.plate.mishaps + (if was.minds_skip(now) { 1 } else { 0 })
+}
+
 pub fn Customer.skip(edit self, now: Time) -> Happening {
+  claim is_skipped(old self, self, now)
   claim result == if old @minds_skip(now) { :mishap(:snubbed) } else { :skipped }
 
   if not @minds_skip(now) { return :skipped }
@@ -89,7 +109,14 @@ pub fn Customer.skip(edit self, now: Time) -> Happening {
   :mishap(:snubbed)
 }
 
+// They'll stay for at least another second, and nothing else about them has changed.
+pub spec fn is_asked_to_wait(before: Customer?, after: Customer?, now: Time) -> Bool {
+  before is some(was) and after == Customer { ..was, gives_up_at: max(was.gives_up_at, now + 1000) }
+}
+
 pub fn Customer.wait_for_another(edit self, now: Time) {
+  claim is_asked_to_wait(old self, self, now)
+
   @gives_up_at = max(@gives_up_at, now + put_down_grace)
 }
 

@@ -1,7 +1,7 @@
 // A whole evening at the stall. The player can only press, release or put a shell down, and
 // everything else comes from time passing.
-import ./circle { Circle, Event, is_next }
-import ./customer { Service }
+import ./circle { Circle, Event, changes_only, is_next }
+import ./customer { Service, is_asked_to_wait, is_given, is_skipped }
 import ./evening { Evening, Guest, closing_time }
 import ./round { Round }
 import ./shell { Shell, Time, latest_time, poured, tap_time }
@@ -38,7 +38,11 @@ pub fn Stall.is_open(self) -> Bool { @now < closing_time }
 // Those who are in the circle at closing time may finish their plates.
 pub fn Stall.is_over(self) -> Bool { not @is_open() and @circle.is_empty() }
 
-pub fn Stall.in_hand(self) -> Shell? { poured(try @pressed_at, @now) }
+pub fn Stall.in_hand(self) -> Shell? {
+  claim result == if @pressed_at is some(since) { some(poured(since, @now)) } else { none }
+
+  poured(try @pressed_at, @now)
+}
 
 // How many people have arrived and are waiting for a place.
 pub fn Stall.line_length(self) -> Int {
@@ -66,19 +70,37 @@ pub fn Stall.takings(self) -> Int { @billed() + @tips() }
 
 pub fn Stall.press(edit self) {
   claim identical(self, Stall { ..old self, pressed_at: @pressed_at })
+  spec can_start = old @pressed_at is none and old @circle.has_taker()
+  claim @pressed_at == if can_start { some(@now) } else { old @pressed_at }
 
   if @pressed_at is none and @circle.has_taker() { @pressed_at = @now }
 }
 
 // Serves the shell in the hand or, after a tap, skips whoever's turn it is.
 pub fn Stall.release(edit self) {
-  spec is_hold = old @pressed_at is some(since) and old @now - since >= tap_time
+  spec is_hold = old @pressed_at is some(since) and old @now - since >= 200
   claim @circle.served == old @circle.served + (if is_hold { 1 } else { 0 })
   claim if old @pressed_at is none {
     identical(self, old self)
   } else {
     is_next(@circle.places, old @circle.turn, @circle.turn)
   }
+
+  // The shell that reaches the bowl is the one that was in the hand, with its fill and the time at
+  // which it began to wait.
+  spec turn = old @circle.turn
+  spec before = old @circle.places[turn]
+  claim if is_hold and old @in_hand() is some(shell) {
+    is_given(before, @circle.places[turn], shell)
+      and @diary == old @diary + [(old @circle).event_at_turn(@now, :served(shell.fill))]
+  }
+
+  claim if not is_hold and old @pressed_at is not none {
+    is_skipped(before, @circle.places[turn], @now)
+      and @diary == old @diary + [(old @circle).skip_event(@now)]
+  }
+
+  claim changes_only(old @circle, @circle, turn) and @pressed_at is none and @now == old @now
 
   since = @pressed_at.take() else return
   event = if @now - since < tap_time {
@@ -93,6 +115,15 @@ pub fn Stall.release(edit self) {
 // Gives up the shell in the hand, without serving or skipping anybody. It may have been all that
 // kept someone from walking off, so they allow time to start another.
 pub fn Stall.put_down(edit self) {
+  claim identical(self, Stall { ..old self, pressed_at: none, circle: @circle })
+  spec turn = old @circle.turn
+  claim changes_only(old @circle, @circle, turn) and @circle.turn == turn
+  claim if old @pressed_at is none {
+    @circle == old @circle
+  } else {
+    is_asked_to_wait(old @circle.places[turn], @circle.places[turn], @now)
+  }
+
   if @pressed_at.take() is not none { @circle.ask_to_wait(@now) }
 }
 
