@@ -1,6 +1,7 @@
 // The places round the stall, whose turn it is, and the bills of those who have gone.
 import ./bill { Bill }
 import ./customer { Customer, Service, is_asked_to_wait, is_given, is_skipped }
+import ./due { farewell_due, happenings_due, is_attended }
 import ./happening { Happening }
 import ./people { Person }
 import ./shell { Shell, Time }
@@ -156,8 +157,33 @@ pub fn Circle.ask_to_wait(edit self, now: Time) {
   customer.wait_for_another(now)
 }
 
+// Everyone is told the same, except that a shell in the hand is only for the one whose turn it is.
+pub spec fn Circle.service_at(self, place: Int, service: Service) -> Service {
+  Service { ..service, is_pouring: service.is_pouring and place == @turn }
+}
+
+spec fn events_at(guest: Customer?, place: Place, service: Service) -> [Event] {
+  customer = guest else return []
+  happenings_due(customer, service)
+    .map(what => Event { at: service.now, place, person: customer.person, what })
+}
+
+// All that's due at the first `count` places, in their order.
+pub spec fn Circle.events_due(self, service: Service, count: Int) -> [Event] {
+  require 0 <= count <= place_count
+
+  if count == 0 { return [] }
+  place = count - 1
+  @events_due(service, place) + events_at(@places[place], place, @service_at(place, service))
+}
+
 // Lets everyone do what's due at this instant.
 pub fn Circle.advance(edit self, service: Service) -> List<Event> {
+  claim result == (old self).events_due(service, place_count)
+  claim every place, guest in old @places {
+    is_attended(guest, @places[place], (old self).service_at(place, service))
+  }
+
   claim @turn == old @turn or not wants_shell(@places[old @turn])
   claim @turn == old @turn or is_next(@places, old @turn, @turn)
   claim if service.is_pouring and old @has_taker() { @turn == old @turn and @has_taker() }
@@ -185,6 +211,7 @@ fn attend(
   edit bills: List<Bill>,
 ) -> List<Event> {
   proved require guest?.farewell is none
+  claim result == events_at(old guest, place, service) and is_attended(old guest, guest, service)
 
   // There's one new bill if they leave, which is for all that they ate, and otherwise there's none.
   claim if old guest is some(before) and guest is none {
@@ -192,6 +219,7 @@ fn attend(
       and bills[..old bills.size] == old bills
       and bills[old bills.size].person == before.person
       and bills[old bills.size].eaten == before.eaten
+      and bills[old bills.size].farewell == farewell_due(before, service)
   } else {
     bills == old bills
   }

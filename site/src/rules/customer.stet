@@ -1,8 +1,10 @@
 // One person at the stall. A shell that's served to them waits in their bowl until their mouth is
 // free, and is then either eaten or has already collapsed.
+import ./due { farewell_due, happenings_due, is_up_to_date }
 import ./happening { Happening }
 import ./people { Kind, Person }
 import ./plate { Farewell, Plate }
+import ./round { TipRate }
 import ./shell { Shell, Time, swallow_time }
 
 // The first shell of a plate may be a whole lap away, so people wait this much longer for it.
@@ -121,11 +123,19 @@ pub fn Customer.wait_for_another(edit self, now: Time) {
 }
 
 // What a customer needs to know about the stall, at one instant.
-pub data Service { now: Time, is_open: Bool = true, tip_rate: Int = 1, is_pouring: Bool = false }
+pub data Service {
+  now: Time,
+  is_open: Bool = true,
+  tip_rate: TipRate = 1,
+  is_pouring: Bool = false,
+}
 
 // Does whatever is due at this instant. `is_pouring` is true if the shell in the vendor's hand is
 // for this customer, who won't walk away from it.
 pub fn Customer.advance(edit self, service: Service) -> List<Happening> {
+  claim result == happenings_due(old self, service) and is_up_to_date(old self, self, service)
+  claim if old @farewell is none { @farewell == farewell_due(old self, service) }
+
   // A shell counts as eaten only if it was in the bowl and crisp, and their mouth was free.
   spec crisp = old @bowl.filter(shell => shell.is_crisp(service.now))
   spec can_bite = not crisp.is_empty() and not old @is_chewing(service.now)

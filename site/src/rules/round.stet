@@ -5,6 +5,8 @@ import ./happening { Happening }
 pub const step = 10
 pub const top_rate = 4
 
+pub type TipRate = Int where 1 <= it <= top_rate
+
 pub data Round { length: Int = 0, longest: Int = 0 } where 0 <= length <= longest
 
 pub fn Round.after(self, happening: Happening) -> Round {
@@ -22,7 +24,7 @@ pub fn Round.after(self, happening: Happening) -> Round {
   Round { length, longest: max(@longest, length) }
 }
 
-pub fn Round.tip_rate(self) -> Int {
+pub fn Round.tip_rate(self) -> TipRate {
   claim result == 1 + [10, 20, 30].count(mark => @length >= mark)
 
   min(1 + @length / step, top_rate)
