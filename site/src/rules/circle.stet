@@ -90,6 +90,8 @@ fn settled(places: [Customer?], turn: Place) -> Place {
 
 pub fn Circle.has_taker(self) -> Bool { wants_shell(@places[@turn]) }
 
+pub fn Circle.headcount(self) -> Int { @places.count(guest => guest is not none) }
+
 pub fn Circle.is_empty(self) -> Bool { @places.all(guest => guest is none) }
 
 // The first empty place, going clockwise from `favorite`.

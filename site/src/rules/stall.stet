@@ -1,7 +1,8 @@
 // A whole evening at the stall. The player can only press, release or put a shell down, and
 // everything else comes from time passing.
-import ./circle { Circle, Event, changes_only, is_next }
-import ./customer { Service, is_asked_to_wait, is_given, is_skipped }
+import ./circle { Circle, Event, changes_only, is_next, place_count }
+import ./customer { Customer, Service, is_asked_to_wait, is_given, is_skipped }
+import ./due { is_attended }
 import ./evening { Evening, Guest, closing_time }
 import ./round { Round }
 import ./shell { Shell, Time, latest_time, poured, tap_time }
@@ -44,8 +45,13 @@ pub fn Stall.in_hand(self) -> Shell? {
   poured(try @pressed_at, @now)
 }
 
+spec fn Stall.time_held(self) -> Int { @now - (@pressed_at else @now) }
+
 // How many people have arrived and are waiting for a place.
 pub fn Stall.line_length(self) -> Int {
+  // At nine the line goes home.
+  claim result == @to_come.count(guest => guest.arrives_at <= @now < 120_000)
+
   if @is_open() { @to_come.count(guest => guest.arrives_at <= @now) } else { 0 }
 }
 
@@ -128,6 +134,16 @@ pub fn Stall.put_down(edit self) {
 }
 
 pub fn Stall.advance_to(edit self, time: Time) {
+  // It goes by whole ticks, as near to `time` as it can, and stops short only if the evening ends.
+  claim old @now <= @now <= max(time, old @now) and (@now - old @now) % 10 == 0
+  claim @now > time - 10 or @is_over()
+
+  // What has happened stays as it was, and time alone serves nobody.
+  claim @diary.starts_with(old @diary) and @circle.served == old @circle.served
+  claim if @pressed_at is not none {
+    @pressed_at == old @pressed_at and @circle.turn == old @circle.turn
+  }
+
   while @now + tick <= time and not @is_over() { @step() }
 }
 
@@ -137,6 +153,37 @@ fn Stall.step(edit self) {
   // Time alone serves nobody, and never changes who a shell in the hand is for.
   claim @circle.served == old @circle.served
   claim if @pressed_at is not none { @circle.turn == old @circle.turn }
+
+  // A shell bursts after 1.8 seconds in the hand, and stays there until then.
+  claim @now == old @now + 10 and @evening == old @evening
+  spec bursts = old @time_held() + 10 >= 1800
+  claim @pressed_at == if bursts { none } else { old @pressed_at }
+
+  // Everyone goes by the real time, by whether it's before nine, and by the present round.
+  spec told = Service {
+    now: old @now + 10,
+    is_open: old @now + 10 < 120_000,
+    tip_rate: if bursts { 1 } else { old @round.tip_rate() },
+    is_pouring: old @pressed_at is not none and not bursts,
+  }
+
+  // The diary gains the burst, all that was due in the circle, and the arrival, if there are any.
+  spec before = old @circle
+  spec burst = if bursts { [before.event_at_turn(told.now, :mishap(:burst))] } else { [] }
+  spec happened = old @diary + burst + before.events_due(told, place_count)
+  claim if @to_come == old @to_come {
+    @diary == happened and not @can_admit()
+  } else {
+    @diary.last() is some(arrival) and arrival.what == :arrived and @diary == happened + [arrival]
+  }
+
+  // Each place has had what was due, and may then have been taken by the first in line.
+  claim every place, guest in before.places {
+    is_attended(guest, @circle.places[place], before.service_at(place, told))
+      or (is_attended(guest, none, before.service_at(place, told))
+        and @to_come != old @to_come
+        and @circle.places[place] == Customer(old @to_come[0].person, @now))
+  }
 
   next = @now + tick
   has_burst = @pressed_at is some(since) and not poured(since, next).is_crisp(next)
@@ -160,9 +207,26 @@ fn Stall.note_burst(edit self) {
   @note(Event { at: @now, place: @circle.turn, person: customer.person, what: :mishap(:burst) })
 }
 
+// Somebody is in line, there's room for them, and the last to leave has stepped away.
+spec fn Stall.can_admit(self) -> Bool {
+  @line_length() > 0 and @circle.headcount() < @evening.crowd and @now >= @next_entry_at
+}
+
 fn Stall.admit_guest(edit self) {
+  claim if old @can_admit() {
+    @to_come == old @to_come[1..]
+      and @diary.last() is some(arrival)
+      and arrival == Event { ..arrival, at: @now, person: old @to_come[0].person, what: :arrived }
+      and @diary == old @diary + [arrival]
+      and old @circle.places[arrival.place] is none
+      and @circle.places[arrival.place] == Customer(arrival.person, @now)
+      and changes_only(old @circle, @circle, arrival.place)
+  } else {
+    identical(self, old self)
+  }
+
   if @line_length() == 0 or @now < @next_entry_at { return }
-  if @circle.places.count(guest => guest is not none) >= @evening.crowd { return }
+  if @circle.headcount() >= @evening.crowd { return }
   place = @circle.free_place(@to_come[0].favorite) else return
   guest = @to_come.remove(0)
   @note(@circle.join(guest.person, place, @now))
