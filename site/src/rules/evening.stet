@@ -6,6 +6,8 @@ import ./people { Kind, Person }
 // The stall is open from seven until nine, and a minute of that passes in a second.
 pub const closing_time = 120_000
 
+pub fn is_open_at(now: Int) -> Bool { now < closing_time }
+
 const first_arrivals = [0, 1500, 4000]
 const rush_start = 10_000.0
 const rush_end = 112_000.0

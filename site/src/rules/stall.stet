@@ -2,8 +2,9 @@
 // everything else comes from time passing.
 import ./circle { Circle, Event, changes_only, is_next, place_count }
 import ./customer { Customer, Service, is_asked_to_wait, is_given, is_skipped }
+import ./diary { longest_round, present_round }
 import ./due { is_attended }
-import ./evening { Evening, Guest, closing_time }
+import ./evening { Evening, Guest, is_open_at }
 import ./round { Round }
 import ./shell { Shell, Time, latest_time, poured, tap_time }
 
@@ -27,6 +28,19 @@ pub type Stall {
   claim if @pressed_at is some(since) {
     since <= @now and @circle.has_taker() and poured(since, @now).is_crisp(@now)
   }
+  // Nor is a collapsed shell ever left in a bowl.
+  claim every guest in @circle.places {
+    if guest is some(customer) {
+      every shell in customer.bowl { shell.is_crisp(@now) }
+    }
+  }
+  // The round is told of everything that happens.
+  claim @round.length == present_round(@diary) and @round.longest == longest_round(@diary)
+  // From nine, nobody steps up and nobody orders another plate.
+  claim every event in @diary {
+    if event.what is :arrived | :finished(:another, _) { event.at < 120_000 }
+  }
+  claim @circle.headcount() <= @evening.crowd
 
 pub fn Stall.new(evening: Evening, guests: List<Guest>) -> Stall {
   var stall = Stall { evening, to_come: guests }
@@ -34,7 +48,7 @@ pub fn Stall.new(evening: Evening, guests: List<Guest>) -> Stall {
   stall
 }
 
-pub fn Stall.is_open(self) -> Bool { @now < closing_time }
+pub fn Stall.is_open(self) -> Bool { is_open_at(@now) }
 
 // Those who are in the circle at closing time may finish their plates.
 pub fn Stall.is_over(self) -> Bool { not @is_open() and @circle.is_empty() }
@@ -115,7 +129,7 @@ pub fn Stall.release(edit self) {
     @circle.serve(poured(since, @now), @now)
   }
 
-  @note(event)
+  note(event, edit @diary, edit @round)
 }
 
 // Gives up the shell in the hand, without serving or skipping anybody. It may have been all that
@@ -185,26 +199,36 @@ fn Stall.step(edit self) {
         and @circle.places[place] == Customer(old @to_come[0].person, @now))
   }
 
-  next = @now + tick
-  has_burst = @pressed_at is some(since) and not poured(since, next).is_crisp(next)
-  if has_burst { @pressed_at = none }
-  @now = next
-  if has_burst { @note_burst() }
+  @now += tick
+  if @pressed_at is some(since) and not poured(since, @now).is_crisp(@now) {
+    @pressed_at = none
+    note(burst_event(@circle, @now), edit @diary, edit @round)
+  }
 
   service = Service {
     now: @now,
-    is_open: @is_open(),
+    is_open: is_open_at(@now),
     tip_rate: @round.tip_rate(),
     is_pouring: @pressed_at is not none,
   }
 
-  for event in @circle.advance(service) { @note(event) }
+  // The circle is told just what the claims above say, and each of its events is noted.
+  prove service == told and @diary == old @diary + burst
+  events = @circle.advance(service)
+  for index, event in events {
+    invariant @diary == old @diary + burst + events[..index]
+
+    note(event, edit @diary, edit @round)
+    if event.what.is_departure() { @next_entry_at = @now + leaving_time }
+  }
+
+  prove @diary == happened
   @admit_guest()
 }
 
-fn Stall.note_burst(edit self) {
-  customer = @circle.places[@circle.turn] else return
-  @note(Event { at: @now, place: @circle.turn, person: customer.person, what: :mishap(:burst) })
+fn burst_event(circle: Circle, now: Time) -> Event {
+  customer = circle.places[circle.turn] else panic("a shell in the hand is for somebody")
+  Event { at: now, place: circle.turn, person: customer.person, what: :mishap(:burst) }
 }
 
 // Somebody is in line, there's room for them, and the last to leave has stepped away.
@@ -229,11 +253,11 @@ fn Stall.admit_guest(edit self) {
   if @circle.headcount() >= @evening.crowd { return }
   place = @circle.free_place(@to_come[0].favorite) else return
   guest = @to_come.remove(0)
-  @note(@circle.join(guest.person, place, @now))
+  note(@circle.join(guest.person, place, @now), edit @diary, edit @round)
 }
 
-fn Stall.note(edit self, event: Event) {
-  @round = @round.after(event.what)
-  @diary.push(event)
-  if event.what.is_departure() { @next_entry_at = @now + leaving_time }
+// This can't take the whole stall, whose claims don't hold until every event has been noted.
+fn note(event: Event, edit diary: List<Event>, edit round: Round) {
+  round = round.after(event.what)
+  diary.push(event)
 }

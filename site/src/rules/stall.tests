@@ -1,3 +1,4 @@
+import ./evening { closing_time }
 import ./happening { Happening }
 import ./people { Person }
 
