@@ -18,6 +18,7 @@ pub type Bill {
 
 pub fn Bill.of(customer: Customer, farewell: Farewell) -> Bill {
   claim result.person == customer.person and result.eaten == customer.eaten
+  claim result.tip == customer.tip and result.farewell == farewell
 
   // A shell that collapsed, or that they left in their bowl, is never charged for.
   claim result.amount == 5 * (customer.served - customer.wasted - customer.bowl.size)

@@ -1,6 +1,7 @@
 // The places round the stall, whose turn it is, and the bills of those who have gone.
 import ./bill { Bill }
 import ./customer { Customer, Service, is_asked_to_wait, is_given, is_skipped }
+import ./diary { bites_by, departures_of, tips_in }
 import ./due { farewell_due, happenings_due, is_attended }
 import ./happening { Happening }
 import ./people { Person }
@@ -25,13 +26,38 @@ pub type Circle {
   // The turn is never with nobody while somebody wants a shell.
   claim wants_shell(@places[@turn]) or every guest in @places { not wants_shell(guest) }
   // Each shell that was served belongs to one person who's here, or is on one bill.
-  claim @served == @places.sum(served_to) + @bills.sum(bill => bill.eaten + bill.wasted)
+  claim @served == @places.sum(served_to) + shells_on(@bills)
 
 pub fn Circle.new() -> Circle { Circle { places: List.filled(place_count, none) } }
 
 pub fn wants_shell(guest: Customer?) -> Bool { guest is some(customer) and customer.wants_shell() }
 
 spec fn served_to(guest: Customer?) -> Int { guest?.served else 0 }
+
+spec fn shells_on(bills: [Bill]) -> Int { bills.sum(bill => bill.eaten + bill.wasted) }
+
+spec fn eaten_at(guest: Customer?, person: Person) -> Int {
+  if guest is some(customer) and customer.person == person { customer.eaten } else { 0 }
+}
+
+pub spec fn billed_shells(bills: [Bill], person: Person) -> Int {
+  bills.sum(bill => if bill.person == person { bill.eaten } else { 0 })
+}
+
+pub spec fn bill_count(bills: [Bill], person: Person) -> Int {
+  bills.count(bill => bill.person == person)
+}
+
+// The shells that this person has paid for, or will pay for when they leave.
+pub spec fn Circle.shells_charged(self, person: Person) -> Int {
+  @places.sum(guest => eaten_at(guest, person)) + billed_shells(@bills, person)
+}
+
+spec fn tip_from(guest: Customer?) -> Int { guest?.tip else 0 }
+
+spec fn billed_tips(bills: [Bill]) -> Int { bills.sum(bill => bill.tip) }
+
+pub spec fn Circle.tips_given(self) -> Int { @places.sum(tip_from) + billed_tips(@bills) }
 
 // How many places clockwise `to` is. Getting back to the same place takes a whole lap.
 spec fn distance(from: Place, to: Int) -> Int {
@@ -189,13 +215,41 @@ pub fn Circle.advance(edit self, service: Service) -> List<Event> {
   claim @turn == old @turn or not wants_shell(@places[old @turn])
   claim @turn == old @turn or is_next(@places, old @turn, @turn)
   claim if service.is_pouring and old @has_taker() { @turn == old @turn and @has_taker() }
-  claim @served == old @served
+  claim @served == old @served and @headcount() <= old @headcount()
+
+  // Nobody orders another plate from a stall that has closed.
+  claim every event in result {
+    event.at == service.now
+      and event.what != :arrived
+      and (service.is_open or event.what is not :finished(:another, _))
+  }
+
+  // Each bite is charged to whoever took it, each departure makes one bill, and no tip goes astray.
+  claim every person: Person {
+    @shells_charged(person) == (old self).shells_charged(person) + bites_by(result, person)
+      and bill_count(@bills, person)
+        == bill_count(old @bills, person) + departures_of(result, person)
+  }
+
+  claim @tips_given() == (old self).tips_given() + tips_in(result)
 
   // A bill that has been paid never changes.
   claim @bills.size >= old @bills.size and @bills[..old @bills.size] == old @bills
 
   var events = List<Event>()
   for place in 0..place_count {
+    invariant every guest in @places { guest?.farewell is none }
+    invariant @served == @places.sum(served_to) + shells_on(@bills)
+    invariant every person: Person {
+      @shells_charged(person) == (old self).shells_charged(person) + bites_by(events, person)
+    }
+
+    invariant every person: Person {
+      bill_count(@bills, person) == bill_count(old @bills, person) + departures_of(events, person)
+    }
+
+    invariant @tips_given() == (old self).tips_given() + tips_in(events)
+
     is_pouring = service.is_pouring and place == @turn
     events.append(
       attend(edit @places[place], place, Service { ..service, is_pouring }, edit @bills)
@@ -213,6 +267,7 @@ fn attend(
   edit bills: List<Bill>,
 ) -> List<Event> {
   proved require guest?.farewell is none
+  claim guest?.farewell is none
   claim result == events_at(old guest, place, service) and is_attended(old guest, guest, service)
 
   // There's one new bill if they leave, which is for all that they ate, and otherwise there's none.
@@ -225,6 +280,20 @@ fn attend(
   } else {
     bills == old bills
   }
+
+  // Whatever leaves the place goes onto the bill.
+  claim served_to(guest) + shells_on(bills) == served_to(old guest) + shells_on(old bills)
+  claim every person: Person {
+    eaten_at(guest, person) + billed_shells(bills, person)
+      == eaten_at(old guest, person) + billed_shells(old bills, person) + bites_by(result, person)
+  }
+
+  claim every person: Person {
+    bill_count(bills, person) == bill_count(old bills, person) + departures_of(result, person)
+  }
+
+  claim tip_from(guest) + billed_tips(bills)
+    == tip_from(old guest) + billed_tips(old bills) + tips_in(result)
 
   edit customer = guest else return []
   happenings = customer.advance(service)

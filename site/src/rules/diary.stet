@@ -1,5 +1,20 @@
 // What a list of events adds up to. Only claims use this, to check the stall's own figures.
 import ./circle { Event }
+import ./people { Person }
+
+pub spec fn bites_by(diary: [Event], person: Person) -> Int {
+  diary.count(event => event.person == person and event.what is :ate(_))
+}
+
+pub spec fn departures_of(diary: [Event], person: Person) -> Int {
+  diary.count(
+    event => event.person == person and event.what is :finished(:leave(_), _) | :mishap(:walked_off)
+  )
+}
+
+pub spec fn tips_in(diary: [Event]) -> Int {
+  diary.sum(event => if event.what is :finished(_, tip) { tip } else { 0 })
+}
 
 // How many shells have been eaten since the last mishap.
 pub spec fn present_round(diary: [Event]) -> Int {

@@ -1,10 +1,11 @@
 // A whole evening at the stall. The player can only press, release or put a shell down, and
 // everything else comes from time passing.
-import ./circle { Circle, Event, changes_only, is_next, place_count }
+import ./circle { Circle, Event, bill_count, billed_shells, changes_only, is_next, place_count }
 import ./customer { Customer, Service, is_asked_to_wait, is_given, is_skipped }
-import ./diary { longest_round, present_round }
+import ./diary { bites_by, departures_of, longest_round, present_round, tips_in }
 import ./due { is_attended }
 import ./evening { Evening, Guest, is_open_at }
+import ./people { Person }
 import ./round { Round }
 import ./shell { Shell, Time, latest_time, poured, tap_time }
 
@@ -41,6 +42,12 @@ pub type Stall {
     if event.what is :arrived | :finished(:another, _) { event.at < 120_000 }
   }
   claim @circle.headcount() <= @evening.crowd
+  // Each person is charged for just the bites that they took, and gets one bill as they leave.
+  claim every person: Person {
+    @circle.shells_charged(person) == bites_by(@diary, person)
+      and bill_count(@circle.bills, person) == departures_of(@diary, person)
+  }
+  claim @circle.tips_given() == tips_in(@diary)
 
 pub fn Stall.new(evening: Evening, guests: List<Guest>) -> Stall {
   var stall = Stall { evening, to_come: guests }
@@ -51,7 +58,11 @@ pub fn Stall.new(evening: Evening, guests: List<Guest>) -> Stall {
 pub fn Stall.is_open(self) -> Bool { is_open_at(@now) }
 
 // Those who are in the circle at closing time may finish their plates.
-pub fn Stall.is_over(self) -> Bool { not @is_open() and @circle.is_empty() }
+pub fn Stall.is_over(self) -> Bool {
+  claim result == (@now >= 120_000 and @circle.headcount() == 0)
+
+  not @is_open() and @circle.is_empty()
+}
 
 pub fn Stall.in_hand(self) -> Shell? {
   claim result == if @pressed_at is some(since) { some(poured(since, @now)) } else { none }
@@ -83,10 +94,28 @@ pub fn Stall.billed(self) -> Int {
 
 // A tip is handed over after each plate, though the bill waits until they leave.
 pub fn Stall.tips(self) -> Int {
+  claim result == tips_in(@diary)
+
   @circle.bills.sum(bill => bill.tip) + @circle.places.sum(guest => guest?.tip else 0)
 }
 
-pub fn Stall.takings(self) -> Int { @billed() + @tips() }
+pub fn Stall.takings(self) -> Int {
+  claim result == 5 * @circle.bills.sum(bill => bill.eaten) + tips_in(@diary)
+
+  @billed() + @tips()
+}
+
+// Once the evening is over, everyone has paid ₹5 for each shell that they ate, and no more.
+pub proof fn all_is_paid_for(stall: Stall, person: Person) {
+  require stall.is_over()
+
+  spec paid = stall.circle.bills.sum(bill => if bill.person == person { bill.amount } else { 0 })
+  claim paid == 5 * bites_by(stall.diary, person)
+
+  prove paid == 5 * billed_shells(stall.circle.bills, person)
+  prove every guest in stall.circle.places { guest is none }
+  prove stall.circle.shells_charged(person) == billed_shells(stall.circle.bills, person)
+}
 
 pub fn Stall.press(edit self) {
   claim identical(self, Stall { ..old self, pressed_at: @pressed_at })
@@ -217,6 +246,7 @@ fn Stall.step(edit self) {
   events = @circle.advance(service)
   for index, event in events {
     invariant @diary == old @diary + burst + events[..index]
+    invariant @round.length == present_round(@diary) and @round.longest == longest_round(@diary)
 
     note(event, edit @diary, edit @round)
     if event.what.is_departure() { @next_entry_at = @now + leaving_time }
@@ -237,6 +267,7 @@ spec fn Stall.can_admit(self) -> Bool {
 }
 
 fn Stall.admit_guest(edit self) {
+  claim if old @circle.has_taker() { @circle.turn == old @circle.turn }
   claim if old @can_admit() {
     @to_come == old @to_come[1..]
       and @diary.last() is some(arrival)
@@ -258,6 +289,10 @@ fn Stall.admit_guest(edit self) {
 
 // This can't take the whole stall, whose claims don't hold until every event has been noted.
 fn note(event: Event, edit diary: List<Event>, edit round: Round) {
+  proved require round.length == present_round(diary) and round.longest == longest_round(diary)
+  claim diary == old diary + [event]
+  claim round.length == present_round(diary) and round.longest == longest_round(diary)
+
   round = round.after(event.what)
   diary.push(event)
 }

@@ -1,6 +1,5 @@
 import ./evening { closing_time }
 import ./happening { Happening }
-import ./people { Person }
 
 fn stall_with(people: [Person]) -> Stall {
   guests = people.map(person => Guest { person, arrives_at: 0, favorite: 0 })
