@@ -5,7 +5,7 @@ import ./happening { Happening }
 import ./people { Kind, Person }
 import ./plate { Farewell, Plate }
 import ./round { TipRate }
-import ./shell { Shell, Time, swallow_time }
+import ./shell { Shell, Time, latest_time, swallow_time }
 
 // The first shell of a plate may be a whole lap away, so people wait this much longer for it.
 pub const extra_patience = 5000
@@ -36,6 +36,10 @@ pub type Customer {
   claim @plate.eaten + @bowl.size <= @person.kind.plate_size
   claim 1 <= @plates <= @person.kind.appetite
   claim @eaten == (@plates - 1) * @person.kind.plate_size + @plate.eaten
+  // No tip is negative, and no plate brings more than ₹24.
+  claim 0 <= @tip <= 24 * (if @farewell is none { @plates - 1 } else { @plates })
+  // Their deadline is too small to overflow.
+  claim @gives_up_at <= latest_time + 20_000 * @plates
 
 pub fn Customer.new(person: Person, now: Time) -> Customer {
   // They start with an empty mouth, and owe nothing.
@@ -133,8 +137,9 @@ pub data Service {
 // Does whatever is due at this instant. `is_pouring` is true if the shell in the vendor's hand is
 // for this customer, who won't walk away from it.
 pub fn Customer.advance(edit self, service: Service) -> List<Happening> {
+  proved require @farewell is none
   claim result == happenings_due(old self, service) and is_up_to_date(old self, self, service)
-  claim if old @farewell is none { @farewell == farewell_due(old self, service) }
+  claim @farewell == farewell_due(old self, service)
 
   // A shell counts as eaten only if it was in the bowl and crisp, and their mouth was free.
   spec crisp = old @bowl.filter(shell => shell.is_crisp(service.now))
@@ -206,6 +211,7 @@ fn Customer.bite(edit self, now: Time) -> Happening {
 
 fn Customer.finish_plate(edit self, service: Service) -> Happening {
   require @plate.eaten == @kind().plate_size
+  proved require @farewell is none
 
   tip = @plate.tip(@kind()) * service.tip_rate
   verdict = @plate.verdict(@kind(), @plates, service.is_open)

@@ -18,6 +18,8 @@ pub spec fn tips_in(diary: [Event]) -> Int {
 
 // How many shells have been eaten since the last mishap.
 pub spec fn present_round(diary: [Event]) -> Int {
+  claim 0 <= result <= diary.size
+
   last = diary.last() else return 0
   match last.what {
     :mishap(_) => 0

@@ -6,6 +6,7 @@ import ./diary { bites_by, departures_of, longest_round, present_round, tips_in 
 import ./due { is_attended }
 import ./evening { Evening, Guest, is_open_at }
 import ./people { Person }
+import ./plate { Plate }
 import ./round { Round }
 import ./shell { Shell, Time, latest_time, poured, tap_time }
 
@@ -118,6 +119,7 @@ pub proof fn all_is_paid_for(stall: Stall, person: Person) {
 }
 
 pub fn Stall.press(edit self) {
+  claim never panics
   claim identical(self, Stall { ..old self, pressed_at: @pressed_at })
   spec can_start = old @pressed_at is none and old @circle.has_taker()
   claim @pressed_at == if can_start { some(@now) } else { old @pressed_at }
@@ -127,6 +129,9 @@ pub fn Stall.press(edit self) {
 
 // Serves the shell in the hand or, after a tap, skips whoever's turn it is.
 pub fn Stall.release(edit self) {
+  // The exceptions count mishaps and shells, without limit.
+  claim never panics except [Plate.with_mishaps, Customer.receive, Circle.serve]
+
   spec is_hold = old @pressed_at is some(since) and old @now - since >= 200
   claim @circle.served == old @circle.served + (if is_hold { 1 } else { 0 })
   claim if old @pressed_at is none {
@@ -164,6 +169,7 @@ pub fn Stall.release(edit self) {
 // Gives up the shell in the hand, without serving or skipping anybody. It may have been all that
 // kept someone from walking off, so they allow time to start another.
 pub fn Stall.put_down(edit self) {
+  claim never panics
   claim identical(self, Stall { ..old self, pressed_at: none, circle: @circle })
   spec turn = old @circle.turn
   claim changes_only(old @circle, @circle, turn) and @circle.turn == turn
@@ -177,6 +183,10 @@ pub fn Stall.put_down(edit self) {
 }
 
 pub fn Stall.advance_to(edit self, time: Time) {
+  // The exception is a count of mishaps, which could only overflow.
+  claim never panics except [Plate.with_mishaps]
+  claim terminates
+
   // It goes by whole ticks, as near to `time` as it can, and stops short only if the evening ends.
   claim old @now <= @now <= max(time, old @now) and (@now - old @now) % 10 == 0
   claim @now > time - 10 or @is_over()
@@ -257,6 +267,8 @@ fn Stall.step(edit self) {
 }
 
 fn burst_event(circle: Circle, now: Time) -> Event {
+  proved require circle.has_taker()
+
   customer = circle.places[circle.turn] else panic("a shell in the hand is for somebody")
   Event { at: now, place: circle.turn, person: customer.person, what: :mishap(:burst) }
 }
