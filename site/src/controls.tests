@@ -43,14 +43,15 @@ test "taps pass the turn clockwise, and feed nobody" {
 }
 
 test "after a burst, the held key does nothing more until it's pressed again" {
+  key = each("space", "enter")
   tab = open_stall()
-  tab.key_down("space")
+  tab.key_down(key)
   wait(1300ms)
   expect advice(tab) == ["Release now!"]
   wait(600ms)
-  tab.key_repeat("space")
+  tab.key_repeat(key)
   wait(400ms)
-  tab.key_up("space")
+  tab.key_up(key)
   wait(20ms)
   expect whose_turn(tab) == ["Kavya"] and eaten_by(tab, "kavya") == 0
   hold(tab, 500ms)
@@ -82,6 +83,34 @@ test "a second finger changes nothing, and an interrupted touch serves nobody" {
   expect tab.count(css(".percent")) == 0 and eaten_by(tab, "kavya") == 0
 }
 
+test "an interrupted touch doesn't drop a shell that Space is holding" {
+  tab = open_blank_tab()
+  tab.add_touch_screen()
+  tab.visit("/?crowd=1")
+  tab.click("Open the stall")
+  wait(100ms)
+  tab.key_down("space")
+  tab.finger_down(css(".stage"), 100.0, 100.0)
+  tab.cancel_touch()
+  wait(600ms)
+  tab.key_up("space")
+  wait(100ms)
+  expect eaten_by(tab, "kavya") == 1
+}
+
+test "the right button skips nobody, and the left can be let go over the top bar" {
+  tab = open_stall()
+  wait(2s)
+  tab.right_click(css(".stage"))
+  expect whose_turn(tab) == ["Kavya"]
+  tab.pointer_down()
+  wait(500ms)
+  tab.hover("Pause")
+  tab.pointer_up()
+  wait(20ms)
+  expect eaten_by(tab, "kavya") == 1
+}
+
 test "a shell waits in the bowl of someone who's chewing, until it collapses" {
   tab = open_stall()
   hold(tab, 1200ms)
@@ -89,7 +118,13 @@ test "a shell waits in the bowl of someone who's chewing, until it collapses" {
   wait(900ms)
   expect advice(tab) == ["This one would go soggy"]
   tab.key_up("space")
-  wait(1590ms)
+
+  // It sags as it waits, and isn't counted as eaten.
+  wait(800ms)
+  expect tab.attribute(part_of("kavya", ".waiting-shell"), "transform")
+    == "translate(0 6) scale(1.125 0.8)"
+  expect eaten_by(tab, "kavya") == 1
+  wait(790ms)
   expect tab.count(part_of("kavya", ".waiting-shell")) == 1
   wait(20ms)
   expect tab.count(part_of("kavya", ".waiting-shell")) == 0 and eaten_by(tab, "kavya") == 1

@@ -40,3 +40,66 @@ test "saving keeps the records that another tab has set meanwhile" {
     "Up to 6 at once, for two minutes",
   ]
 }
+
+test "when frames come slowly the evening slows too, so a stutter can't burst a shell" {
+  tab = open_muted("/?crowd=1")
+  tab.set_frame_rate(1)
+  tab.click("Open the stall")
+  wait(1500ms)
+  tab.key_down("space")
+
+  // Each frame counts for a tenth of a second, which is a twelfth of a shell.
+  for percent in ["8%", "16%", "25%", "33%", "41%", "50%"] {
+    before = tab.texts(css(".percent"))
+    expect becomes_true(2s, () => tab.texts(css(".percent")) != before)
+    expect tab.texts(css(".percent")) == [percent]
+  }
+}
+
+// Who is in the circle five seconds into each of two evenings in a row.
+fn two_crowds(address: Str) -> List<List<Text>> {
+  tab = open_muted(address)
+  tab.set_frame_rate(10)
+  tab.click("Open the stall")
+  wait(5s)
+  first = tab.texts(css(".tag text"))
+  tab.press("p")
+  tab.click("Start the evening again")
+  wait(5s)
+  [first, tab.texts(css(".tag text"))]
+}
+
+test "a number in the address, however large or small, always brings the same crowd" {
+  crowds = two_crowds("/?crowd={each(7, -5, Int.max_value(), Int.min_value())}")
+  expect crowds[0].size == 3 and crowds[0] == crowds[1]
+}
+
+test "without one, the crowd is different each time" {
+  crowds = two_crowds(each("/", "/?crowd=many"))
+  expect crowds[0].size == 3 and crowds[0] != crowds[1]
+}
+
+test "the evening goes on after nine, until the last person has left" {
+  set_time_limit(120s)
+  tab = open_muted("/?crowd=1")
+  tab.set_frame_rate(10)
+  tab.click(role(:radio, "Diwali Night"))
+  tab.click("Open the stall")
+  wait(60_500ms)
+  expect tab.texts(css(".clock dt, [role=timer]")) == ["Open until 9", "8:00 pm"]
+  expect tab.attribute(css(".sands span"), "style") == "width: 50%;"
+
+  // Gurdeep steps up at 8:51, and waits 13 seconds.
+  wait(62s)
+  expect tab.texts(css(".clock dt, [role=timer]")) == ["Last plates", "9:02 pm"]
+  expect tab.attribute(css(".sands span"), "style") == "width: 100%;"
+  expect tab.texts(css(".slip strong")) == ["Priya", "Pinky", "Imran", "Yusuf", "Farida"]
+  expect tab.stored(:local, "records") is none
+
+  // He takes 10.8 seconds over a brimming shell, and then waits 8.
+  hold(tab, 1300ms)
+  wait(20s)
+  expect tab.texts(css(".summary header p")) == ["Diwali Night"]
+  expect tab.texts(css(".sums dd")) == ["₹5", "₹0", "₹5"]
+  expect tab.texts(css("figcaption span")) == ["7:00 pm", "Your round, which reached 1", "9:22 pm"]
+}

@@ -1,4 +1,5 @@
 import test_tabs { css, open_blank_tab, open_tab, role, wait }
+import ../playing { open_muted }
 
 with test_tabs
 
@@ -10,6 +11,15 @@ test "the chosen evening is the one that's played, with its own goals" {
   expect tab.texts(css(".goals h2")) == ["Diwali Night"]
   expect tab.texts(css(".goals span"))
     == ["Take ₹750", "Reach a round of 50", "Hear “One more plate!” 10 times"]
+}
+
+test "Friday has a crowd and goals of its own" {
+  tab = open_muted("/")
+  expect tab.texts(css(".choice:nth-of-type(2) small")) == ["Up to 5 at once, for two minutes"]
+  tab.click(role(:radio, "Friday Market"))
+  tab.click("Open the stall")
+  expect tab.texts(css(".goals span"))
+    == ["Take ₹650", "Reach a round of 40", "Hear “One more plate!” 8 times"]
 }
 
 test "the Space that opens the stall doesn't also skip the first customer" {

@@ -23,6 +23,13 @@ test "P pauses and carries on" {
   expect not tab.is_visible("Chai break")
 }
 
+test "P that's held down pauses just once" {
+  tab = open_stall()
+  tab.key_down("p")
+  tab.key_repeat("p")
+  expect tab.is_visible("Chai break")
+}
+
 test "leaving the tab in the middle of a pour pauses, and serves nobody" {
   tab = open_stall()
   tab.key_down("space")
@@ -88,4 +95,22 @@ test "the help gives each kind's own figures" {
   ]
   tab.press("escape")
   expect not tab.is_visible("Who's who") and not tab.is_visible("Chai break")
+}
+
+test "the help has the figures of every kind besides the aunties" {
+  (row, plates, standard, chewing, patience) = each(
+    (1, "2 plates of 3", 50, "6.0", "5.0"),
+    (2, "3 plates of 5", 60, "3.4", "4.5"),
+    (3, "2 plates of 4", 65, "3.0", "3.4"),
+    (5, "2 plates of 3", 55, "10.8", "8.0"),
+    (6, "3 plates of 6", 75, "2.4", "4.6"),
+  )
+  tab = open_tab("/")
+  tab.click("How to play")
+  expect tab.texts(css(".cast li:nth-child({row}) span")) == [
+    "Up to {plates}",
+    "Like them {standard}% full",
+    "Chew a full one {chewing} s",
+    "Then wait {patience} s",
+  ]
 }

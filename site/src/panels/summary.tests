@@ -1,5 +1,5 @@
 import test_tabs { BrowserTab, becomes_true, css, role, wait }
-import ../playing { feed, hold, open_stall }
+import ../playing { feed, hold, open_muted, open_stall }
 
 with test_tabs
 
@@ -51,23 +51,29 @@ test "the chart steps up at each bite, and drops at each mishap" {
   expect tab.attribute(css(".round-chart path"), "d") == "M0 100 H15 V50 H20 V0 H45 V100 H600 V100"
 }
 
+fn take_advised_turn(tab: BrowserTab) {
+  if tab.count(css(".advice-chewing")) == 0 {
+    hold(tab, 1100ms)
+  } else if tab.count(css(".face-ready, .face-cross")) > 0 {
+    tab.press("space")
+  }
+
+  wait(200ms)
+}
+
 // Does what the big button says for as long as `target` is on the page.
 fn follow_the_advice(tab: BrowserTab, target: Str) {
   tab.set_frame_rate(10)
-  while tab.count(target) > 0 {
-    if tab.count(css(".advice-chewing")) == 0 {
-      hold(tab, 1100ms)
-    } else if tab.count(css(".face-ready, .face-cross")) > 0 {
-      tab.press("space")
-    }
+  while tab.count(target) > 0 { take_advised_turn(tab) }
+}
 
-    wait(200ms)
-  }
+fn numbers(tab: BrowserTab, selector: Str) -> List<Int> {
+  cells = tab.texts(css(selector))
+  cells.map(cell => cell.replace("₹", "").to_int() else panic("the cell isn't a number"))
 }
 
 fn column_total(tab: BrowserTab, column: Int) -> Int {
-  cells = tab.texts(css("tbody tr > :nth-child({column})"))
-  cells.sum(cell => cell.replace("₹", "").to_int() else panic("the cell isn't a number"))
+  numbers(tab, "tbody tr > :nth-child({column})").sum()
 }
 
 test "following the advice earns three stars on Tuesday, and the totals match the table" {
@@ -83,4 +89,43 @@ test "following the advice earns three stars on Tuesday, and the totals match th
   expect tab.texts(css("h1")) == ["The best stall in town"]
   tab.click("Choose an evening")
   expect tab.count(css(".choice:nth-of-type(1) .won")) == 3
+}
+
+const tuesday_targets = [500, 25, 6]
+const diwali_targets = [750, 50, 10]
+
+// The figures beside the goals that this score meets.
+fn met(score: [Int], targets: [Int]) -> List<Int> {
+  [0, 1, 2].filter(goal => score[goal] >= targets[goal]).map(goal => score[goal])
+}
+
+test "Diwali is judged by its own goals, during play and afterward" {
+  set_time_limit(120s)
+  tab = open_muted("/?crowd=1")
+  tab.set_frame_rate(10)
+  tab.click(role(:radio, "Diwali Night"))
+  tab.click("Open the stall")
+  expect tab.attribute(css(".goals li:first-child progress"), "max") == "750"
+
+  // The player stops at the first star, and lets the evening run out.
+  var rates = Set<Text>()
+  while tab.count(css(".hold")) > 0 and tab.count(css(".met")) == 0 {
+    expect numbers(tab, ".goals .met b") == met(numbers(tab, ".goals b"), diwali_targets)
+    round = numbers(tab, ".round .length")[0]
+    rate = tab.texts(css(".rate")).join("")
+    expect rate == if round < 10 { "" } else { "tips ×{min(1 + round / 10, 4)}" }
+    rates.add(rate)
+    take_advised_turn(tab)
+  }
+
+  wait(120s)
+  score = numbers(tab, ".goal-list b")
+  stars = met(score, diwali_targets).size
+  expect numbers(tab, ".goal-list .met b") == met(score, diwali_targets)
+  expect tab.count(css(".won")) == stars
+  tab.click("Choose an evening")
+  expect tab.count(css(".choice:nth-of-type(3) .won")) == stars and tab.count(css(".won")) == stars
+
+  // The evening has to have been one that would show a mix-up.
+  expect 0 < stars < met(score, tuesday_targets).size and rates.size == 4
 }

@@ -39,8 +39,9 @@ pub fn advice_for(stall: Stall) -> Advice {
 // It's time to start once even a brimming shell would last.
 fn before_pouring(customer: Customer, now: Int) -> Advice {
   if not customer.is_chewing(now) and customer.bowl.is_empty() { return :ready }
-  filled_at = now + pour_time
-  if would_go_soggy(customer, Shell { fill: 100, filled_at }, filled_at) {
+
+  // The forecast starts from now, since what's in the bowl may be eaten while this one is poured.
+  if would_go_soggy(customer, Shell { fill: 100, filled_at: now + pour_time }, now) {
     :chewing
   } else {
     :nearly_ready

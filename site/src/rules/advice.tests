@@ -20,6 +20,7 @@ test "the advice follows a shell as it fills, and then the person as they chew" 
   pass(edit stall, 240)
   expect advice_for(stall) == :about_to_burst
   stall.release()
+  expect advice_for(stall) == :chewing
   pass(edit stall, 100)
   expect advice_for(stall) == :chewing
   stall.press()
@@ -52,4 +53,33 @@ test "the forecast is right about every shell, whatever is already in the bowl" 
 
   pass(edit stall, 30_000)
   expect stall.diary.count(event => event.what == :mishap(:soggy)) == forecast_losses
+}
+
+fn losses_to_come(take stall: Stall) -> Int {
+  pass(edit stall, 30_000)
+  stall.diary.count(event => event.what == :mishap(:soggy))
+}
+
+test "the advice is to wait just when a brimming shell, started now, would go soggy" (
+  person: Person,
+  presses: List<(Gap, Hold)>,
+) {
+  var stall = alone(person)
+  for (gap, length) in presses {
+    pass(edit stall, gap)
+    var brimming = copy stall
+    hold(edit brimming, 1200)
+    expect (advice_for(stall) == :chewing) == (losses_to_come(brimming) > losses_to_come(stall))
+    hold(edit stall, length)
+  }
+}
+
+test "a shell that's about to be bitten holds up the next one" {
+  var stall = alone(:kavya)
+  hold(edit stall, 1200)
+  pass(edit stall, 1500)
+  hold(edit stall, 1100)
+
+  // She swallows in 0.4 seconds, and then takes almost 3 over the one in her bowl.
+  expect advice_for(stall) == :chewing
 }

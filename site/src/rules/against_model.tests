@@ -1,5 +1,7 @@
 // Plays whole evenings on the real stall and on the plain one, and compares them.
 import ./advice { advice_for }
+import ./bill { Bill }
+import ./circle { Event }
 import ./evening { Evening }
 import ./happening { Mishap }
 import ./model { Model }
@@ -46,6 +48,15 @@ fn Both.make(edit self, move: Move) {
   }
 }
 
+fn check_bill(bill: Bill, diary: [Event]) {
+  theirs = diary.filter(event => event.person == bill.person).map(event => event.what)
+  expect bill.amount == 5 * theirs.count(what => what is :ate(_))
+  expect bill.wasted == theirs.count(what => what == :mishap(:soggy))
+  expect bill.tip == theirs.sum(what => if what is :finished(_, tip) { tip } else { 0 })
+  expect bill.farewell
+    == if theirs.last() is some(:finished(:leave(why), _)) { why } else { :fed_up }
+}
+
 // Repeats the moves until the evening is over, or is well past closing time.
 fn play(evening: Evening, seed: Int, moves: [Move]) -> Stall {
   guests = evening.guest_list(seed)
@@ -63,6 +74,7 @@ fn play(evening: Evening, seed: Int, moves: [Move]) -> Stall {
 
   expect both.stall.diary == both.model.diary
   expect both.stall.now == both.model.now and both.stall.is_over() == both.model.is_over()
+  for bill in both.stall.circle.bills { check_bill(bill, both.model.diary) }
   both.stall
 }
 

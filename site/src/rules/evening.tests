@@ -15,3 +15,8 @@ test "the middle of the evening is busier than its end" (seed: u32) {
   times = Evening.diwali.guest_list(seed).map(guest => guest.arrives_at)
   expect times.count(time => 40_000 <= time < 80_000) > times.count(time => time >= 80_000)
 }
+
+test "each six in a row have one of every kind" (seed: u32) {
+  kinds = Evening.diwali.guest_list(seed).map(guest => guest.person.kind)
+  for six in kinds.chunks(6) { expect Set.of(six).size == six.size }
+}
