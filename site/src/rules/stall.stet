@@ -1,6 +1,8 @@
 // A whole evening at the stall. The player can only press, release or put a shell down, and
 // everything else comes from time passing.
-import ./circle { Circle, Event, bill_count, billed_shells, changes_only, is_next, place_count }
+import ./circle {
+  Circle, Event, bill_count, billed_shells, changes_only, is_next, place_count, wants_shell,
+}
 import ./customer { Customer, Service, is_asked_to_wait, is_given, is_skipped }
 import ./diary { bites_by, departures_of, longest_round, present_round, tips_in }
 import ./due { is_attended }
@@ -206,6 +208,12 @@ fn Stall.step(edit self) {
   // Time alone serves nobody, and never changes who a shell in the hand is for.
   claim @circle.served == old @circle.served
   claim if @pressed_at is not none { @circle.turn == old @circle.turn }
+
+  // The turn only moves on from someone who wants no shell, and then it goes clockwise.
+  claim if @circle.turn != old @circle.turn and @to_come == old @to_come {
+    not wants_shell(@circle.places[old @circle.turn])
+      and is_next(@circle.places, old @circle.turn, @circle.turn)
+  }
 
   // A shell bursts after 1.8 seconds in the hand, and stays there until then.
   claim @now == old @now + 10 and @evening == old @evening
