@@ -30,7 +30,12 @@ pub type Circle {
 
 pub fn Circle.new() -> Circle { Circle { places: List.filled(place_count, none) } }
 
-pub fn wants_shell(guest: Customer?) -> Bool { guest is some(customer) and customer.wants_shell() }
+pub fn wants_shell(guest: Customer?) -> Bool {
+  // Every claim about whose turn it is rests on this: they're here, and short of what they ordered.
+  claim result == (guest is some(it) and it.plate.eaten + it.bowl.size < it.person.kind.plate_size)
+
+  guest is some(customer) and customer.wants_shell()
+}
 
 spec fn served_to(guest: Customer?) -> Int { guest?.served else 0 }
 

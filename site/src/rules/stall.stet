@@ -51,8 +51,11 @@ pub type Stall {
       and bill_count(@circle.bills, person) == departures_of(@diary, person)
   }
   claim @circle.tips_given() == tips_in(@diary)
+  claim every method { @evening == old @evening }
 
 pub fn Stall.new(evening: Evening, guests: List<Guest>) -> Stall {
+  claim result.evening == evening and result.now == 0 and result.circle.served == 0
+
   var stall = Stall { evening, to_come: guests }
   stall.admit_guest()
   stall
@@ -216,7 +219,7 @@ fn Stall.step(edit self) {
   }
 
   // A shell bursts after 1.8 seconds in the hand, and stays there until then.
-  claim @now == old @now + 10 and @evening == old @evening
+  claim @now == old @now + 10
   spec bursts = old @time_held() + 10 >= 1800
   claim @pressed_at == if bursts { none } else { old @pressed_at }
 
