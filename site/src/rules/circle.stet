@@ -119,9 +119,17 @@ fn settled(places: [Customer?], turn: Place) -> Place {
   if wants_shell(places[turn]) { turn } else { next_after(places, turn) }
 }
 
-pub fn Circle.has_taker(self) -> Bool { wants_shell(@places[@turn]) }
+pub fn Circle.has_taker(self) -> Bool {
+  claim result == any guest in @places { wants_shell(guest) }
 
-pub fn Circle.headcount(self) -> Int { @places.count(guest => guest is not none) }
+  wants_shell(@places[@turn])
+}
+
+pub fn Circle.headcount(self) -> Int {
+  claim result == place_count - @places.count(guest => guest is none)
+
+  @places.count(guest => guest is not none)
+}
 
 pub fn Circle.is_empty(self) -> Bool { @places.all(guest => guest is none) }
 
