@@ -60,6 +60,28 @@ test "a pause doesn't lose someone who was waiting only for the shell in the han
   expect eaten_by(tab, "kavya") == 1 and tab.count(css(".slip")) == 0
 }
 
+test "nor does it lose the next person, who'd have been reached but for the shell put down" {
+  pauses = each(false, true)
+  tab = open_stall()
+  tab.set_frame_rate(10)
+
+  // Golu's patience runs out at 11.5 seconds, and Meena's shell would be served at 11.
+  wait(4s)
+  hold(tab, 1200ms)
+  wait(4680ms)
+  expect whose_turn(tab) == ["Meena"]
+  if pauses {
+    tab.key_down("space")
+    wait(900ms)
+    tab.press("p")
+    tab.key_up("space")
+    tab.click("Carry on")
+  }
+
+  hold(tab, 1s)
+  expect whose_turn(tab) == ["Golu"] and tab.texts(css(".round .length")) == ["2"]
+}
+
 test "starting again resets the clock, and giving up records nothing" {
   tab = open_stall()
   wait(5s)
