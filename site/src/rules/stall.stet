@@ -184,6 +184,14 @@ pub fn Stall.put_down(edit self) {
     is_asked_to_wait(old @circle.places[turn], @circle.places[turn], @now)
   }
 
+  // Nobody is nearer to walking off than they were when the shell was started.
+  claim every place, guest in old @circle.places {
+    if guest is some(was) {
+      @circle.places[place] is some(customer)
+        and customer.gives_up_at >= min(was.gives_up_at + old @time_held(), latest_time)
+    }
+  }
+
   if @pressed_at.take() is not none { @circle.ask_to_wait(@now) }
 }
 
