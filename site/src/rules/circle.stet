@@ -189,13 +189,21 @@ pub fn Circle.skip(edit self, now: Time) -> Event {
   event
 }
 
-pub fn Circle.ask_to_wait(edit self, now: Time) {
-  require @has_taker()
-  claim is_asked_to_wait(old @places[@turn], @places[@turn], now)
-  claim changes_only(old self, self, @turn) and @turn == old @turn
+// Everyone has been asked to wait, and it's still the same person's turn.
+pub spec fn are_asked_to_wait(before: Circle, after: Circle, lost: Time, now: Time) -> Bool {
+  after == Circle { ..before, places: after.places } and every place, guest in before.places {
+    is_asked_to_wait(guest, after.places[place], lost, now, place == before.turn)
+  }
+}
 
-  edit customer = @places[@turn] else panic("the turn is with a customer")
-  customer.wait_for_another(now)
+pub fn Circle.ask_to_wait(edit self, lost: Time, now: Time) {
+  claim are_asked_to_wait(old self, self, lost, now)
+
+  for place in 0..place_count {
+    if edit @places[place] is some(customer) {
+      customer.wait_for_another(lost, now, place == @turn)
+    }
+  }
 }
 
 // Everyone is told the same, except that a shell in the hand is only for the one whose turn it is.

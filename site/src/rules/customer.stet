@@ -115,15 +115,26 @@ pub fn Customer.skip(edit self, now: Time) -> Happening {
   :mishap(:snubbed)
 }
 
-// They'll stay for at least another second, and nothing else about them has changed.
-pub spec fn is_asked_to_wait(before: Customer?, after: Customer?, now: Time) -> Bool {
-  before is some(was) and after == Customer { ..was, gives_up_at: max(was.gives_up_at, now + 1000) }
+// They have back the patience that they spent on a shell which was poured for `lost` ms and then
+// put down. If it was theirs, they'll also stay for a second from now. Nothing else about them
+// changes.
+pub spec fn is_asked_to_wait(
+  before: Customer?,
+  after: Customer?,
+  lost: Time,
+  now: Time,
+  is_theirs: Bool,
+) -> Bool {
+  was = before else return after is none
+  later = min(was.gives_up_at + lost, latest_time)
+  after == Customer { ..was, gives_up_at: if is_theirs { max(later, now + 1000) } else { later } }
 }
 
-pub fn Customer.wait_for_another(edit self, now: Time) {
-  claim is_asked_to_wait(old self, self, now)
+pub fn Customer.wait_for_another(edit self, lost: Time, now: Time, is_theirs: Bool) {
+  claim is_asked_to_wait(old self, self, lost, now, is_theirs)
 
-  @gives_up_at = max(@gives_up_at, now + put_down_grace)
+  @gives_up_at = min(@gives_up_at + lost, latest_time)
+  if is_theirs { @gives_up_at = max(@gives_up_at, now + put_down_grace) }
 }
 
 // What a customer needs to know about the stall, at one instant.

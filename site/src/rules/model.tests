@@ -42,8 +42,9 @@ pub fn Model.press(edit self) {
 }
 
 pub fn Model.put_down(edit self) {
-  if @pressed_at is none { return }
+  since = @pressed_at else return
   @pressed_at = none
+  for _, edit eater in @eaters { eater.gives_up_at += @now - since }
   @eaters[@turn].gives_up_at = max(@eaters[@turn].gives_up_at, @now + 1000)
 }
 

@@ -1,9 +1,10 @@
 // A whole evening at the stall. The player can only press, release or put a shell down, and
 // everything else comes from time passing.
 import ./circle {
-  Circle, Event, bill_count, billed_shells, changes_only, is_next, place_count, wants_shell,
+  Circle, Event, are_asked_to_wait, bill_count, billed_shells, changes_only, is_next, place_count,
+  wants_shell,
 }
-import ./customer { Customer, Service, is_asked_to_wait, is_given, is_skipped }
+import ./customer { Customer, Service, is_given, is_skipped }
 import ./diary { bites_by, departures_of, longest_round, present_round, tips_in }
 import ./due { is_attended }
 import ./evening { Evening, Guest, is_open_at }
@@ -171,17 +172,15 @@ pub fn Stall.release(edit self) {
   note(event, edit @diary, edit @round)
 }
 
-// Gives up the shell in the hand, without serving or skipping anybody. It may have been all that
-// kept someone from walking off, so they allow time to start another.
+// Gives up the shell in the hand, without serving or skipping anybody. The pour has to be done
+// again, so nobody counts the time that it took.
 pub fn Stall.put_down(edit self) {
   claim never panics
   claim identical(self, Stall { ..old self, pressed_at: none, circle: @circle })
-  spec turn = old @circle.turn
-  claim changes_only(old @circle, @circle, turn) and @circle.turn == turn
   claim if old @pressed_at is none {
     @circle == old @circle
   } else {
-    is_asked_to_wait(old @circle.places[turn], @circle.places[turn], @now)
+    are_asked_to_wait(old @circle, @circle, old @time_held(), @now)
   }
 
   // Nobody is nearer to walking off than they were when the shell was started.
@@ -192,7 +191,7 @@ pub fn Stall.put_down(edit self) {
     }
   }
 
-  if @pressed_at.take() is not none { @circle.ask_to_wait(@now) }
+  if @pressed_at.take() is some(since) { @circle.ask_to_wait(@now - since, @now) }
 }
 
 pub fn Stall.advance_to(edit self, time: Time) {

@@ -49,9 +49,9 @@ test "pressing again doesn't start the shell over, and putting it down serves no
   expect latest(stall) == (:zoya, :arrived)
 }
 
-test "someone whose shell is put down waits at least a second more" {
+test "someone whose shell is put down gets its time back, and waits for at least a second" {
   // Imran would give up at 8,400.
-  (pressed_at, leaves_at) = each((8000, 9800), (7000, 8800), (1000, 8400))
+  (pressed_at, leaves_at) = each((8000, 9800), (7000, 9200), (1000, 9200))
   var stall = stall_with([:imran])
   stall.advance_to(pressed_at)
   stall.press()
