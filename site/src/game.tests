@@ -103,3 +103,17 @@ test "the evening goes on after nine, until the last person has left" {
   expect tab.texts(css(".sums dd")) == ["₹5", "₹0", "₹5"]
   expect tab.texts(css("figcaption span")) == ["7:00 pm", "Your round, which reached 1", "9:22 pm"]
 }
+
+test "a hold that a stutter cuts short isn't taken for a tap" {
+  tab = open_muted("/?crowd=1")
+  tab.set_frame_rate(10)
+  tab.click("Open the stall")
+  wait(1s)
+  tab.set_frame_rate(1)
+  hold(tab, 700ms)
+  expect tab.texts(css(".bubble text")) == []
+
+  // She would have minded one.
+  tab.press("space")
+  expect tab.texts(css(".bubble text")) == ["Hey, my turn!"]
+}
