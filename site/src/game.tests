@@ -117,3 +117,46 @@ test "a hold that a stutter cuts short isn't taken for a tap" {
   tab.press("space")
   expect tab.texts(css(".bubble text")) == ["Hey, my turn!"]
 }
+
+type FrameRate = Int where 1 <= it <= 60
+type Span = Int where 0 <= it <= 500
+
+// Kavya has been ready for long enough to complain of any skip.
+fn ready_at(rate: FrameRate) -> BrowserTab {
+  tab = open_muted("/?crowd=1")
+  tab.set_frame_rate(10)
+  tab.click("Open the stall")
+  wait(800ms)
+  tab.set_frame_rate(rate)
+  tab
+}
+
+test "at any frame rate, a press skips just when it took under 0.2 seconds" (
+  rate: FrameRate,
+  delay: Span,
+  length: Span,
+  is_enter: Bool,
+) {
+  set_time_limit(120s)
+  key = if is_enter { "enter" } else { "space" }
+  tab = ready_at(rate)
+  wait(Duration.from_ms(delay))
+  tab.key_down(key)
+  wait(Duration.from_ms(length))
+  tab.key_up(key)
+  expect tab.is_visible("Hey, my turn!") == (length < 200)
+  if length < 200 { expect tab.count(css(".waiting-shell")) == 0 }
+  if length >= 350 and rate >= 10 { expect tab.count(css(".waiting-shell")) == 1 }
+}
+
+test "the mouse is timed in the same way" {
+  set_time_limit(120s)
+  (rate, length) = each((1, 500), (10, 190))
+  tab = ready_at(rate)
+  wait(250ms)
+  tab.hover(css(".stage"))
+  tab.pointer_down()
+  wait(Duration.from_ms(length))
+  tab.pointer_up()
+  expect tab.is_visible("Hey, my turn!") == (length < 200)
+}
