@@ -5,12 +5,12 @@ import ./rules/advice { Advice, advice_for }
 pub fn key_down(event: KeyEvent) {
   if event.key != " " or game.phase != :playing { return }
   event.prevent_default()
-  if not event.repeat { game.press(:key(event.key)) }
+  if not event.repeat { game.press(:key(event.key), event.time_stamp) }
 }
 
 pub fn key_up(event: KeyEvent) {
   if event.key == " " and game.phase == :playing { event.prevent_default() }
-  game.release(:key(event.key))
+  game.release(:key(event.key), event.time_stamp)
 }
 
 pub view HoldArea(children: view()) {
@@ -18,9 +18,9 @@ pub view HoldArea(children: view()) {
   <div
     class="hold-area"
     class.behind-menu={game.phase == :menu}
-    on.pointerdown={if event.button == 0 { game.press(:pointer(event.id)) }}
+    on.pointerdown={if event.button == 0 { game.press(:pointer(event.id), event.time_stamp) }}
     on.pointermove={}
-    on.pointerup={game.release(:pointer(event.id))}
+    on.pointerup={game.release(:pointer(event.id), event.time_stamp)}
     on.pointercancel={game.let_slip(:pointer(event.id))}
     on.contextmenu={if game.phase == :playing { event.prevent_default() }}
   >
@@ -38,7 +38,7 @@ view HoldButton() {
     class="plain hold advice-{@advice.name}"
     class.held={game.stall.pressed_at is not none}
     autofocus
-    on.keydown.enter={if not event.repeat { game.press(:key(event.key)) }}
+    on.keydown.enter={if not event.repeat { game.press(:key(event.key), event.time_stamp) }}
   >
     <strong>{headline(@advice, @name)}</strong>
     <small>{detail(@advice, @name)}</small>

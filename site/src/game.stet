@@ -17,6 +17,7 @@ pub var phase = Phase.menu
 pub var evening = Evening.tuesday
 pub var stall = Stall(:tuesday, [])
 var grip: Grip? = none
+var gripped_at = 0.0
 
 pub live records = storage.slot("records", Records {})
 
@@ -50,22 +51,28 @@ task pause_when_away {
   }
 }
 
-pub fn press(by: Grip) {
+// `at` is the event's own time, which is right even if a busy page hears of it late.
+pub fn press(by: Grip, at: F64) {
   if @phase != :playing or @stall.pressed_at is not none { return }
   @grip = by
+  @gripped_at = at
   @stall.press()
 }
 
-pub fn release(by: Grip) {
+pub fn release(by: Grip, at: F64) {
   if @grip != by { return }
   @grip = none
-  @stall.release()
+  @stall.release(whole_ms(at - @gripped_at))
 }
 
 pub fn let_slip(by: Grip) {
   if @grip != by { return }
   @grip = none
   @stall.put_down()
+}
+
+fn whole_ms(time: F64) -> Int {
+  time.round().to_int() else panic("the page's times are finite")
 }
 
 task run_clock {
@@ -77,7 +84,7 @@ task run_clock {
     frame = await Window.next_frame()
     time += min(frame - last_frame, longest_frame)
     last_frame = frame
-    @stall.advance_to(time.round().to_int() else panic("frame times are finite"))
+    @stall.advance_to(whole_ms(time))
   }
 
   close_up()

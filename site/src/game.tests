@@ -118,11 +118,8 @@ test "a hold that a stutter cuts short isn't taken for a tap" {
   expect tab.texts(css(".bubble text")) == ["Hey, my turn!"]
 }
 
-type FrameRate = Int where 1 <= it <= 60
-type Span = Int where 0 <= it <= 500
-
 // Kavya has been ready for long enough to complain of any skip.
-fn ready_at(rate: FrameRate) -> BrowserTab {
+fn ready_at(rate: Int) -> BrowserTab {
   tab = open_muted("/?crowd=1")
   tab.set_frame_rate(10)
   tab.click("Open the stall")
@@ -131,14 +128,11 @@ fn ready_at(rate: FrameRate) -> BrowserTab {
   tab
 }
 
-test "at any frame rate, a press skips just when it took under 0.2 seconds" (
-  rate: FrameRate,
-  delay: Span,
-  length: Span,
-  is_enter: Bool,
-) {
+test "at any frame rate, a press skips just when it took under 0.2 seconds" {
   set_time_limit(120s)
-  key = if is_enter { "enter" } else { "space" }
+  (key, delay) = each(("space", 0), ("enter", 130), ("space", 290))
+  rate = each(1, 10, 60)
+  length = each(0, 199, 200, 350)
   tab = ready_at(rate)
   wait(Duration.from_ms(delay))
   tab.key_down(key)

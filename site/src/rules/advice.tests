@@ -19,7 +19,7 @@ test "the advice follows a shell as it fills, and then the person as they chew" 
   expect advice_for(stall) == :good
   pass(edit stall, 240)
   expect advice_for(stall) == :about_to_burst
-  stall.release()
+  stall.release(1200)
   expect advice_for(stall) == :chewing
   pass(edit stall, 100)
   expect advice_for(stall) == :chewing
@@ -48,7 +48,7 @@ test "the forecast is right about every shell, whatever is already in the bowl" 
       if would_go_soggy(customer, shell, stall.now) { forecast_losses += 1 }
     }
 
-    stall.release()
+    stall.release(length)
   }
 
   pass(edit stall, 30_000)

@@ -32,7 +32,7 @@ fn Both.make(edit self, move: Move) {
   match move {
     :hold(time) => {
       @press_for(time)
-      @stall.release()
+      @stall.release(time)
       @model.release()
     }
     :put_down(time) => {

@@ -133,37 +133,50 @@ pub fn Stall.press(edit self) {
   if @pressed_at is none and @circle.has_taker() { @pressed_at = @now }
 }
 
-// Serves the shell in the hand or, after a tap, skips whoever's turn it is.
-pub fn Stall.release(edit self) {
+// Serves the shell in the hand or, after a tap, skips whoever's turn it is. `length` is how long
+// the press really took. The stall's own clock can't say, since it lags when the page stutters.
+pub fn Stall.release(edit self, length: Int) {
   // The exceptions count mishaps and shells, without limit.
   claim never panics except [Plate.with_mishaps, Customer.receive, Circle.serve]
 
-  spec is_hold = old @pressed_at is some(since) and old @now - since >= 200
+  spec is_tap = old @pressed_at is not none and length < 200
+  spec is_hold = old @time_held() >= 200 and length >= 200
   claim @circle.served == old @circle.served + (if is_hold { 1 } else { 0 })
-  claim if old @pressed_at is none {
-    identical(self, old self)
-  } else {
-    is_next(@circle.places, old @circle.turn, @circle.turn)
+  claim if old @pressed_at is none { identical(self, old self) }
+
+  spec turn = old @circle.turn
+  claim if is_tap or is_hold {
+    is_next(@circle.places, turn, @circle.turn) and changes_only(old @circle, @circle, turn)
   }
 
   // The shell that reaches the bowl is the one that was in the hand, with its fill and the time at
   // which it began to wait.
-  spec turn = old @circle.turn
   spec before = old @circle.places[turn]
   claim if is_hold and old @in_hand() is some(shell) {
     is_given(before, @circle.places[turn], shell)
       and @diary == old @diary + [(old @circle).event_at_turn(@now, :served(shell.fill))]
   }
 
-  claim if not is_hold and old @pressed_at is not none {
+  claim if is_tap {
     is_skipped(before, @circle.places[turn], @now)
       and @diary == old @diary + [(old @circle).skip_event(@now)]
   }
 
-  claim changes_only(old @circle, @circle, turn) and @pressed_at is none and @now == old @now
+  // A hold that has had no time to fill its shell is put down.
+  claim if old @pressed_at is not none and not is_tap and not is_hold {
+    are_asked_to_wait(old @circle, @circle, old @time_held(), @now) and @diary == old @diary
+  }
 
-  since = @pressed_at.take() else return
-  event = if @now - since < tap_time {
+  claim @pressed_at is none and @now == old @now
+
+  since = @pressed_at else return
+  if length >= tap_time and @now - since < tap_time {
+    @put_down()
+    return
+  }
+
+  @pressed_at = none
+  event = if length < tap_time {
     @circle.skip(@now)
   } else {
     @circle.serve(poured(since, @now), @now)

@@ -13,7 +13,7 @@ pub fn pass(edit stall: Stall, time: Int) { stall.advance_to(stall.now + time) }
 pub fn hold(edit stall: Stall, time: Int) {
   stall.press()
   pass(edit stall, time)
-  stall.release()
+  stall.release(time)
 }
 
 fn latest(stall: Stall) -> (Person, Happening)? {
@@ -28,6 +28,19 @@ test "a press of under 0.2 seconds skips, and a longer one serves" {
   expect latest(stall) == (:imran, :served(16))
   hold(edit stall, 1790)
   expect latest(stall) == (:zoya, :served(100))
+}
+
+test "when the stall's clock disagrees, the real length of a press decides" {
+  (poured_for, length, happening) = each(
+    (200, 199, Happening.skipped),
+    (190, 200, Happening.arrived),
+    (300, 900, Happening.served(25)),
+  )
+  var stall = stall_with([:zoya])
+  stall.press()
+  pass(edit stall, poured_for)
+  stall.release(length)
+  expect latest(stall) == (:zoya, happening) and stall.in_hand() is none
 }
 
 test "a shell that's held too long bursts, and the same person is still next" {
@@ -45,7 +58,7 @@ test "pressing again doesn't start the shell over, and putting it down serves no
   stall.press()
   expect stall.in_hand()?.fill == 50
   stall.put_down()
-  stall.release()
+  stall.release(600)
   expect latest(stall) == (:zoya, :arrived)
 }
 
@@ -176,8 +189,8 @@ test "an evening goes the same way at any frame rate" {
     smooth.advance_to(second * 1000)
     choppy.advance_to(second * 1000)
     if second % 2 == 0 {
-      smooth.release()
-      choppy.release()
+      smooth.release(1000)
+      choppy.release(1000)
     } else {
       smooth.press()
       choppy.press()

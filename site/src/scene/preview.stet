@@ -11,9 +11,10 @@ pub fn preview() -> Stall {
   for turn in 0..14 {
     stall.advance_to(stall.now + 60)
     is_skipped = stall.circle.places[stall.circle.turn]?.person == :gurdeep and turn > 6
+    length = if is_skipped { 0 } else { 1000 }
     stall.press()
-    if not is_skipped { stall.advance_to(stall.now + 1000) }
-    stall.release()
+    stall.advance_to(stall.now + length)
+    stall.release(length)
   }
 
   stall.advance_to(stall.now + 60)
