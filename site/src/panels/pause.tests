@@ -136,3 +136,12 @@ test "the help has the figures of every kind besides the aunties" {
     "Then wait {patience} s",
   ]
 }
+
+test "a double click on Carry on skips nobody" {
+  tab = open_stall()
+  wait(1s)
+  tab.press("p")
+  tab.double_click("Carry on")
+  wait(100ms)
+  expect not tab.is_visible("Chai break") and tab.texts(css(".bubble text")) == []
+}
