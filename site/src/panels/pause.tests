@@ -1,4 +1,4 @@
-import test_tabs { css, open_tab, role, wait }
+import test_tabs { css, open_blank_tab, open_tab, role, wait }
 import ../playing { eaten_by, hold, open_stall, whose_turn }
 
 with test_tabs
@@ -144,4 +144,35 @@ test "a double click on Carry on skips nobody" {
   tab.double_click("Carry on")
   wait(100ms)
   expect not tab.is_visible("Chai break") and tab.texts(css(".bubble text")) == []
+}
+
+test "a mouse or a finger can't skip for half a second after a pause, and then it can" {
+  set_time_limit(120s)
+  is_touch = each(false, true)
+  gap = each(100, 450, 650)
+  tab = open_blank_tab()
+  if is_touch { tab.add_touch_screen() }
+  tab.visit("/?crowd=1")
+  tab.click("Open the stall")
+  wait(1s)
+  tab.press("p")
+  if is_touch { tab.tap("Carry on") } else { tab.click("Carry on") }
+  wait(Duration.from_ms(gap))
+  if is_touch { tab.tap(css(".stage")) } else { tab.click(css(".stage")) }
+  expect tab.is_visible("Hey, my turn!") == (gap > 500)
+}
+
+test "the mouse can pour straight after a pause, and Space can skip" {
+  tab = open_stall()
+  wait(2s)
+  tab.press("p")
+  tab.click("Carry on")
+  tab.press("space")
+  expect whose_turn(tab) == ["Golu"]
+  tab.hover(css(".stage"))
+  tab.pointer_down()
+  wait(300ms)
+  tab.pointer_up()
+  wait(20ms)
+  expect eaten_by(tab, "golu") == 1
 }
