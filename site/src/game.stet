@@ -3,6 +3,7 @@ import router
 import storage
 import ./rules/evening { Evening }
 import ./rules/records { Records }
+import ./rules/shell { tap_time }
 import ./rules/stall { Stall }
 
 pub type Phase = menu | playing | paused | over
@@ -13,11 +14,15 @@ pub type Grip = key(Text) | pointer(Int)
 // After a longer gap between frames the evening slows down, so a stutter can't cost a shell.
 const longest_frame = 100.0
 
+// The longest gap between the two halves of a double click.
+const double_click_time = 500
+
 pub var phase = Phase.menu
 pub var evening = Evening.tuesday
 pub var stall = Stall(:tuesday, [])
 var grip: Grip? = none
 var gripped_at = 0.0
+var playing_since = 0
 
 pub live records = storage.slot("records", Records {})
 
@@ -30,7 +35,12 @@ pub fn start() {
   seed = router.query("crowd")?.to_int() else Random.below(1_000_000)
   @stall = Stall(@evening, @evening.guest_list(seed))
   @grip = none
+  play()
+}
+
+fn play() {
   @phase = :playing
+  @playing_since = @stall.now
 }
 
 // A shell that's half filled is put down, since the key may be let go where the page can't hear it.
@@ -41,7 +51,7 @@ pub fn pause() {
 }
 
 pub fn resume() {
-  if @phase == :paused { @phase = :playing }
+  if @phase == :paused { play() }
 }
 
 task pause_when_away {
@@ -62,7 +72,19 @@ pub fn press(by: Grip, at: F64) {
 pub fn release(by: Grip, at: F64) {
   if @grip != by { return }
   @grip = none
-  @stall.release(whole_ms(at - @gripped_at))
+  length = whole_ms(at - @gripped_at)
+  if length < tap_time and may_be_second_click(by) {
+    @stall.put_down()
+  } else {
+    @stall.release(length)
+  }
+}
+
+// A button that starts play goes away, so the rest of a double click on it lands on the scene.
+fn may_be_second_click(by: Grip) -> Bool {
+  by is :pointer(_)
+    and @stall.pressed_at is some(since)
+    and since - @playing_since < double_click_time
 }
 
 pub fn let_slip(by: Grip) {
