@@ -176,3 +176,13 @@ test "the mouse can pour straight after a pause, and Space can skip" {
   wait(20ms)
   expect eaten_by(tab, "golu") == 1
 }
+
+test "letting go of Space doesn't undo a click on Pause" {
+  tab = open_stall()
+  tab.key_down("space")
+  wait(600ms)
+  tab.click("Pause")
+  tab.key_repeat("space")
+  tab.key_up("space")
+  expect tab.is_visible("Chai break")
+}
