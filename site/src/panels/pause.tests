@@ -186,3 +186,30 @@ test "letting go of Space doesn't undo a click on Pause" {
   tab.key_up("space")
   expect tab.is_visible("Chai break")
 }
+
+test "a key that was already down presses nothing in a dialog, and a fresh one does" {
+  key = each("space", "enter")
+  (way, heading) = each(
+    ("click", "Chai break"),
+    ("p", "Chai break"),
+    ("leave", "Chai break"),
+    ("?", "How to play"),
+  )
+  tab = open_stall()
+  tab.key_down(key)
+  wait(300ms)
+  match way {
+    "click" => tab.click("Pause")
+    "leave" => {
+      tab.hide()
+      tab.show()
+    }
+    else => tab.press(way)
+  }
+
+  tab.key_repeat(key)
+  tab.key_up(key)
+  expect tab.texts(css("dialog h2")) == [heading]
+  tab.press(key)
+  expect tab.texts(css("dialog h2")) != [heading]
+}
