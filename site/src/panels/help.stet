@@ -3,6 +3,7 @@ import icons { Icon }
 import widgets/dialog
 import widgets/shortcuts
 import ../commands
+import ../controls
 import ../rules/bill { shell_price }
 import ../rules/people { Kind, Person }
 import ../rules/round { step, top_rate }
@@ -22,7 +23,7 @@ table model_for(kind: Kind) -> (Str, Person) {
 fn seconds(time: Int) -> Text { "{(F64(time) / 1000.0).to_fixed(1)} s" }
 
 pub view Help(on.close) {
-  <dialog.Dialog class="help" aria-label="How to play" on.close={on.close()}>
+  <dialog.Dialog class="help" aria-label="How to play" on.close={on.close()} on.keydown={controls.ignore_held_key(event)}>
     <header>
       <h2>"How to play"</h2>
       <button class="icon ghost" aria-label="Close" on.click={on.close()}>

@@ -1,5 +1,6 @@
 import widgets/dialog
 import ../commands
+import ../controls
 import ../game
 
 pub view Pause() {
@@ -8,7 +9,10 @@ pub view Pause() {
     class="pause"
     aria-label="Paused"
     on.close={game.resume()}
-    on.keydown={commands.key_down(event)}
+    on.keydown={
+      controls.ignore_held_key(event)
+      commands.key_down(event)
+    }
   >
     <h2>"Chai break"</h2>
     <p>"Nobody chews and nothing goes soggy until you're back."</p>
