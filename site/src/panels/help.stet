@@ -23,7 +23,12 @@ table model_for(kind: Kind) -> (Str, Person) {
 fn seconds(time: Int) -> Text { "{(F64(time) / 1000.0).to_fixed(1)} s" }
 
 pub view Help(on.close) {
-  <dialog.Dialog class="help" aria-label="How to play" on.close={on.close()} on.keydown={controls.ignore_held_key(event)}>
+  <dialog.Dialog
+    class="help"
+    aria-label="How to play"
+    on.close={on.close()}
+    on.keydown={controls.ignore_held_key(event)}
+  >
     <header>
       <h2>"How to play"</h2>
       <button class="icon ghost" aria-label="Close" on.click={on.close()}>
