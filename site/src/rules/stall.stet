@@ -56,6 +56,11 @@ pub type Stall {
 
 pub fn Stall.new(evening: Evening, guests: List<Guest>) -> Stall {
   claim result.evening == evening and result.now == 0 and result.circle.served == 0
+  claim result.next_entry_at == 0
+
+  // No guest is lost. Each is still to come, unless they're the first and have stepped up.
+  claim result.to_come == guests
+    or (result.to_come == guests[1..] and result.circle.places.has(Customer(guests[0].person, 0)))
 
   var stall = Stall { evening, to_come: guests }
   stall.admit_guest()
@@ -167,7 +172,13 @@ pub fn Stall.release(edit self, length: Int) {
     are_asked_to_wait(old @circle, @circle, old @time_held(), @now) and @diary == old @diary
   }
 
-  claim @pressed_at is none and @now == old @now
+  claim identical(self, Stall {
+    ..old self,
+    pressed_at: none,
+    circle: @circle,
+    round: @round,
+    diary: @diary,
+  })
 
   since = @pressed_at else return
   if length >= tap_time and @now - since < tap_time {
@@ -260,6 +271,16 @@ fn Stall.step(edit self) {
   } else {
     @diary.last() is some(arrival) and arrival.what == :arrived and @diary == happened + [arrival]
   }
+
+  // The line is held up only by someone leaving, and then for 1.4 seconds.
+  spec has_left = before.events_due(told, place_count)
+    .any(event => event.what is :finished(:leave(_), _) | :mishap(:walked_off))
+  claim @next_entry_at == if has_left { @now + 1400 } else { old @next_entry_at }
+
+  // Even as a newcomer steps up, the turn stays with someone who stays and still wants a shell.
+  spec turn = before.turn
+  spec stays = not is_attended(before.places[turn], none, before.service_at(turn, told))
+  claim if stays and wants_shell(@circle.places[turn]) { @circle.turn == turn }
 
   // Each place has had what was due, and may then have been taken by the first in line.
   claim every place, guest in before.places {
