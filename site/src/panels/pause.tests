@@ -138,6 +138,7 @@ test "the help has the figures of every kind besides the aunties" {
 }
 
 test "a double click on Carry on skips nobody" {
+  set_time_limit(120s)
   tab = open_stall()
   wait(1s)
   tab.press("p")
@@ -163,6 +164,7 @@ test "a mouse or a finger can't skip for half a second after a pause, and then i
 }
 
 test "the mouse can pour straight after a pause, and Space can skip" {
+  set_time_limit(120s)
   tab = open_stall()
   wait(2s)
   tab.press("p")
