@@ -1,4 +1,4 @@
-import test_tabs { css, open_blank_tab, open_tab, role, wait }
+import test_tabs { becomes_true, css, open_blank_tab, open_tab, role, wait }
 import ../playing { eaten_by, hold, open_stall, whose_turn }
 
 with test_tabs
@@ -42,6 +42,28 @@ test "leaving the tab in the middle of a pour pauses, and serves nobody" {
   tab.click("Carry on")
   wait(2s)
   expect eaten_by(tab, "kavya") == 0 and tab.count(css(".percent")) + tab.count(css(".bubble")) == 0
+}
+
+test "losing the focus pauses too, though the window stays in view" {
+  set_time_limit(120s)
+  tab = open_stall()
+
+  // Measuring moves the test to Chromium, where tabbing out of the page takes the window's focus.
+  _ = tab.bounding_box(css(".hold"))
+
+  // After 2 seconds Golu is there too, so a skip or a serve would pass the turn to him.
+  wait(each(0s, 2s))
+  tab.key_down("space")
+  wait(500ms)
+  expect tab.texts(css(".percent")) == ["41%"]
+  tab.press("shift+tab")
+  expect becomes_true(1s, () => tab.is_visible("Chai break"))
+  expect tab.count(css(".percent")) == 0
+  tab.key_up("space")
+  tab.click("Carry on")
+  wait(100ms)
+  expect whose_turn(tab) == ["Kavya"]
+  expect tab.count(css(".dot.eaten, .waiting-shell, .bubble")) == 0
 }
 
 test "a pause doesn't lose someone who was waiting only for the shell in the hand" {
