@@ -11,6 +11,9 @@ import ./panels/top_bar { TopBar }
 import ./scene/preview { preview }
 import ./scene/scene { Scene }
 import ./sound
+import ./speaker { Speaker, WebAudio }
+
+with Speaker = WebAudio {}
 
 // Nothing is written to the browser's storage but the closing of an evening, and muting.
 claim never uses Storage.set except [game.close_up, sound.toggle]

@@ -1,13 +1,12 @@
 // Listens to the game, and plays its notes.
-import browser
 import storage
 import ./game
+import ./speaker { Speaker }
 import ./tunes { Note, gurgle, tune_for }
 
 live muting = storage.slot("muted", false)
 pub live is_muted = @muting.value
 
-var audio: AudioContext? = none
 var events_heard = 0
 
 live poured_tenths = game.stall.in_hand().map(shell => shell.fill / 10)
@@ -19,8 +18,7 @@ pub fn toggle() {
 
 // A browser allows sound to start only in answer to a click or a key.
 pub fn wake() {
-  if @is_muted or @audio is not none { return }
-  if window.supports("AudioContext") { @audio = AudioContext() }
+  if not @is_muted { Speaker.wake() }
 }
 
 task play_events {
@@ -41,15 +39,5 @@ task play_pouring {
 
 fn play(note: Note) {
   if @is_muted { return }
-  context = @audio else return
-  start = context.current_time + note.delay
-  tone = OscillatorNode(context, frequency: note.pitch, type: :triangle)
-  envelope = GainNode(context)
-  envelope.gain.set_value_at_time(0.001, start)
-  envelope.gain.linear_ramp_to_value_at_time(note.volume, start + 0.01)
-  envelope.gain.exponential_ramp_to_value_at_time(0.001, start + note.length)
-  tone.connect(envelope)
-  envelope.connect(context.destination)
-  tone.start(start)
-  tone.stop(start + note.length)
+  Speaker.start(note)
 }

@@ -1,5 +1,5 @@
-import test_tabs { open_tab, wait }
-import ./playing { eaten_by, hold }
+import test_tabs { BrowserTab, open_tab, wait }
+import ./playing { eaten_by, feed, hold }
 
 with test_tabs
 
@@ -16,4 +16,36 @@ test "the sound starts on, muting is remembered, and M undoes it" {
   expect tab.is_visible("Unmute")
   tab.press("m")
   expect tab.is_visible("Mute")
+}
+
+// This keeps the time at which each note starts. Like a browser, it's silent until it's woken.
+type Listener { is_awake: Bool = false, starts: List<Moment> = [] }
+
+Listener is Speaker {
+  fn wake(edit self) { @is_awake = true }
+
+  fn start(edit self, note: Note) {
+    delay = Duration.from_ms((note.delay * 1000.0).to_int() else panic("a delay is finite"))
+    if @is_awake { @starts.push(Clock.now() + delay) }
+  }
+}
+
+fn open_with_sound() -> BrowserTab {
+  tab = open_tab("/?crowd=1")
+  tab.set_frame_rate(100)
+  tab.click("Open the stall")
+  wait(100ms)
+  tab
+}
+
+test "M silences a shell's notes, and M again brings them back" with Speaker = Listener {} {
+  tab = open_with_sound()
+  for index, is_heard in [true, false, true] {
+    since = Clock.now()
+    feed(tab, "kavya", 900ms)
+    expect eaten_by(tab, "kavya") == index + 1
+    wait(500ms)
+    expect Speaker.starts.any(start => start >= since) == is_heard
+    tab.press("m")
+  }
 }
