@@ -49,3 +49,14 @@ test "M silences a shell's notes, and M again brings them back" with Speaker = L
     tab.press("m")
   }
 }
+
+test "muting in the middle of a tune stops the rest of it" with Speaker = Listener {} {
+  tab = open_with_sound()
+
+  // The shell bursts at 1.8 seconds, to three notes that are 0.1 seconds apart.
+  hold(tab, 1830ms)
+  tab.press("m")
+  muted_at = Clock.now()
+  wait(1s)
+  expect Speaker.starts.count(start => start > muted_at) == 0
+}
