@@ -18,6 +18,9 @@ with Speaker = WebAudio {}
 // Nothing is written to the browser's storage but the closing of an evening, and muting.
 claim never uses Storage.set except [game.close_up, sound.toggle]
 
+// Every note goes through `sound.play`, which looks at whether the game is muted.
+claim never uses Speaker.start except [sound.play]
+
 fn key_down(event: KeyEvent) {
   controls.key_down(event)
   commands.key_down(event)

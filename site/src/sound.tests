@@ -60,3 +60,39 @@ test "muting in the middle of a tune stops the rest of it" with Speaker = Listen
   wait(1s)
   expect Speaker.starts.count(start => start > muted_at) == 0
 }
+
+type Switch = key | button | other_tab
+
+fn set_muted(tab: BrowserTab, switch: Switch, is_muted: Bool) {
+  match switch {
+    :key => tab.press("m")
+    :button => tab.click(if is_muted { "Mute" } else { "Unmute" })
+    :other_tab => tab.store(:local, "muted", "{is_muted}")
+  }
+}
+
+test "no note starts while the game is muted, whenever and however that is"
+    with Speaker = Listener {} {
+  set_time_limit(120s)
+  (switch, sounding) =
+    each((Switch.key, 50ms), (Switch.key, 190ms), (Switch.button, 110ms), (Switch.other_tab, 150ms))
+  tab = open_with_sound()
+  tab.set_frame_rate(50)
+
+  // The sound goes off and on five times in each pour, through plates, mishaps and departures.
+  for _ in 0..20 {
+    tab.key_down("space")
+    for _ in 0..5 {
+      wait(sounding)
+      set_muted(tab, switch, true)
+      muted_at = Clock.now()
+      wait(220ms - sounding)
+      expect not Speaker.starts.any(start => muted_at < start <= Clock.now())
+      set_muted(tab, switch, false)
+    }
+
+    tab.key_up("space")
+  }
+
+  expect Speaker.starts.size >= 20
+}
