@@ -2,7 +2,7 @@
 import storage
 import ./game
 import ./speaker { Speaker }
-import ./tunes { Note, gurgle, tune_for }
+import ./tunes { Note, Tune, gurgle, tune_for }
 
 live muting = storage.slot("muted", false)
 pub live is_muted = @muting.value
@@ -25,7 +25,7 @@ task play_events {
   restart on game.stall.diary.size
 
   for index in @events_heard..game.stall.diary.size {
-    for note in tune_for(game.stall.diary[index].what, game.stall.round.length) { play(note) }
+    play_tune(tune_for(game.stall.diary[index].what, game.stall.round.length))
   }
 
   @events_heard = game.stall.diary.size
@@ -35,6 +35,16 @@ task play_pouring {
   restart on @poured_tenths
 
   if @poured_tenths is some(tenths) and tenths >= 2 { play(gurgle(tenths * 10)) }
+}
+
+// Each note waits here until it's due, since the game may be muted in the middle of a tune.
+action play_tune(tune: Tune) {
+  overlap if running
+
+  for index, note in tune.notes {
+    if index > 0 { await sleep(tune.gap) }
+    play(note)
+  }
 }
 
 fn play(note: Note) {

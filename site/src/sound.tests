@@ -24,9 +24,8 @@ type Listener { is_awake: Bool = false, starts: List<Moment> = [] }
 Listener is Speaker {
   fn wake(edit self) { @is_awake = true }
 
-  fn start(edit self, note: Note) {
-    delay = Duration.from_ms((note.delay * 1000.0).to_int() else panic("a delay is finite"))
-    if @is_awake { @starts.push(Clock.now() + delay) }
+  fn start(edit self, _note: Note) {
+    if @is_awake { @starts.push(Clock.now()) }
   }
 }
 
@@ -51,14 +50,27 @@ test "M silences a shell's notes, and M again brings them back" with Speaker = L
 }
 
 test "muting in the middle of a tune stops the rest of it" with Speaker = Listener {} {
+  mutes = each(false, true)
   tab = open_with_sound()
 
   // The shell bursts at 1.8 seconds, to three notes that are 0.1 seconds apart.
   hold(tab, 1830ms)
-  tab.press("m")
-  muted_at = Clock.now()
+  if mutes { tab.press("m") }
+  since = Clock.now()
   wait(1s)
-  expect Speaker.starts.count(start => start > muted_at) == 0
+  rest = Speaker.starts.filter(start => start > since)
+  expect if mutes { rest.is_empty() } else { rest.size == 2 and rest[1] - rest[0] == 100ms }
+}
+
+test "a tune isn't cut short by the next one" with Speaker = Listener {} {
+  tab = open_with_sound()
+  hold(tab, 1830ms)
+  since = Clock.now()
+
+  // The burst has two notes to go, and skipping someone who's ready has three of its own.
+  tab.press("space")
+  wait(1s)
+  expect Speaker.starts.count(start => start >= since) == 5
 }
 
 type Switch = key | button | other_tab

@@ -18,7 +18,7 @@ pub WebAudio is Speaker {
 
   fn start(self, note: Note) {
     context = speaker.audio else return
-    start = context.current_time + note.delay
+    start = context.current_time
     tone = OscillatorNode(context, frequency: note.pitch, type: :triangle)
     envelope = GainNode(context)
     envelope.gain.set_value_at_time(0.001, start)
