@@ -14,6 +14,9 @@ pub const all = [
 pub var shows_help = false
 var listener = shortcuts.Listener()
 
+// Play never runs behind the help.
+tested claim not (@shows_help and game.phase == :playing)
+
 pub fn key_down(event: KeyEvent) {
   if event.repeat { return }
   if @listener.press(event, all) is some(chosen) { run(chosen) }

@@ -1,4 +1,5 @@
-import test_tabs { css, open_tab, role, wait }
+import test_tabs { BrowserTab, css, open_tab, role, wait }
+import ./playing { open_muted }
 
 with test_tabs
 
@@ -12,4 +13,43 @@ test "M works while the help is open, and P doesn't" {
   tab.click("Close")
   tab.click("Carry on")
   expect tab.is_visible("Unmute")
+}
+
+fn open_at(phase: game.Phase) -> BrowserTab {
+  tab = open_muted("/?crowd=1")
+  tab.set_frame_rate(10)
+  if phase != :menu { tab.click("Open the stall") }
+  if phase == :paused { tab.click("Pause") }
+  if phase == :over { wait(121s) }
+  expect tab.is_visible("Play again") == (phase == :over)
+  tab
+}
+
+test "on every screen, with or without the help, M changes the sound and nothing else" {
+  set_time_limit(120s)
+  tab = open_at(each(game.Phase.all))
+  for has_help in [false, true] {
+    if has_help { tab.press("?") }
+    expect tab.is_visible("Who's who") == has_help
+    headings = tab.texts(css("h1, h2"))
+    for saved in ["false", "true"] {
+      tab.press("m")
+      expect tab.stored(:local, "muted") == saved and tab.texts(css("h1, h2")) == headings
+    }
+  }
+}
+
+test "no key but M does anything behind the help, wherever the focus is" {
+  set_time_limit(120s)
+  tab = open_at(each(game.Phase.all))
+  tab.press("?")
+  for has_clicked in [false, true] {
+    if has_clicked { tab.click(css("dialog h2")) }
+    before = tab.screen()
+    for command in all.filter(command => command.id != :mute) {
+      tab.press(command.keys)
+      wait(2s)
+      expect tab.screen() == before
+    }
+  }
 }
