@@ -19,7 +19,8 @@ tested claim not (@shows_help and game.phase == :playing)
 
 pub fn key_down(event: KeyEvent) {
   if event.repeat { return }
-  if @listener.press(event, all) is some(chosen) { run(chosen) }
+  chosen = @listener.press(event, all) else return
+  if chosen == :mute or not @shows_help { run(chosen) }
 }
 
 pub fn run(chosen: Action) {

@@ -27,7 +27,10 @@ pub view Help(on.close) {
     class="help"
     aria-label="How to play"
     on.close={on.close()}
-    on.keydown={controls.ignore_held_key(event)}
+    on.keydown={
+      controls.ignore_held_key(event)
+      commands.key_down(event)
+    }
   >
     <header>
       <h2>"How to play"</h2>
