@@ -15,6 +15,18 @@ test "the controls fit a phone, whichever way it's held" {
   }
 }
 
+test "the menu and the dialogs need no sideways scrolling" {
+  (width, height) = each((360, 640), (640, 360))
+  tab = open_muted("/")
+  tab.resize(width, height)
+  expect not tab.overflows_horizontally(css(".menu"))
+  tab.click("Open the stall")
+  for key in ["p", "?"] {
+    tab.press(key)
+    expect not tab.overflows_horizontally(css("dialog"))
+  }
+}
+
 test "no run of clicks and keys breaks the page" {
   set_time_limit(120s)
   tab = open_muted("/")

@@ -1,5 +1,5 @@
 // Helpers for the page tests.
-import test_tabs { BrowserTab, css, open_blank_tab, wait }
+import test_tabs { BoundingBox, BrowserTab, css, open_blank_tab, wait }
 
 // With the sound on, a test would have to run in Chromium, which is much slower.
 pub fn open_muted(address: Str) -> BrowserTab {
@@ -39,4 +39,8 @@ pub fn feed(tab: BrowserTab, person: Str, time: Duration) {
   while tab.count(part_of(person, ".face-chewing")) > 0 { wait(100ms) }
   while tab.count(css(".turn[data-person={person}]")) == 0 { tab.press("space") }
   hold(tab, time)
+}
+
+pub fn is_within_sides(inner: BoundingBox, outer: BoundingBox) -> Bool {
+  outer.x <= inner.x and inner.x + inner.width <= outer.x + outer.width
 }
