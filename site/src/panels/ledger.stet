@@ -29,7 +29,7 @@ pub view Ledger(bills: List<Bill>) {
   ]
   live table = data_table.table(bills.map(entry_for), entry => entry.name, @columns)
 
-  <data_table.Table table={@table} label="The evening's bills" cards={false} class="ledger">
+  <data_table.Table table={@table} label="The evening's bills" class="ledger">
     view cell(entry, field) {
       match field {
         "amount" => "{rupees(entry.amount)}"

@@ -33,6 +33,11 @@ h1 { margin: 0.4rem 0 0.6rem; font-size: 1.9rem; font-weight: 700; outline: none
 .actions { display: grid; grid-template-columns: 1fr 1fr; gap: 0.5rem; }
 .actions button { min-height: 2.75rem; }
 
+/* Here the bills are in a table, and no longer on cards. */
+@media (width > 48rem) {
+  .summary { width: 36rem; }
+}
+
 @media (min-width: 62rem) {
   .summary { grid-template-columns: 23rem minmax(0, 1fr); width: 60rem; }
   .summary :global(.ledger) { max-height: 34rem; }
