@@ -2,6 +2,7 @@
 import ./commands
 import ./controls
 import ./game
+import ./panels/goal_strip { GoalStrip }
 import ./panels/help { Help }
 import ./panels/menu { Menu }
 import ./panels/pause { Pause }
@@ -30,6 +31,7 @@ view Page() {
   <main class="street" on.keydown={key_down(event)} on.keyup={controls.key_up(event)}>
     <controls.HoldArea>
       if game.phase == :menu { <Scene stall={preview()}/> } else { <Scene stall={game.stall}/> }
+      if game.phase is :playing | :paused { <GoalStrip stall={game.stall}/> }
     </controls.HoldArea>
     match game.phase {
       :menu => <Menu/>

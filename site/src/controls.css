@@ -2,7 +2,7 @@
   position: absolute;
   inset: 0;
   display: grid;
-  grid-template: minmax(0, 1fr) 5.25rem / minmax(0, 1fr);
+  grid-template: "goals" auto "stage" minmax(0, 1fr) "hold" 5.25rem / minmax(0, 1fr);
   padding-top: var(--bar-height);
   touch-action: none;
   user-select: none;
@@ -13,6 +13,7 @@
 .hold {
   position: relative;
   display: grid;
+  grid-area: hold;
   place-content: center;
   gap: 0;
   place-self: start center;
@@ -41,12 +42,19 @@
 
 /* On a phone that's held sideways, the scene gets the whole height and the button moves beside it. */
 @media (min-width: 35rem) and (max-height: 30rem) {
-  .hold-area { grid-template: minmax(0, 1fr) / minmax(0, 1fr) 16rem; padding: 0.25rem; }
-  .hold { place-self: end center; height: 50%; margin-bottom: 1rem; padding: 0.5rem; white-space: normal; }
+  .hold-area { grid-template: "stage goals" auto "stage hold" minmax(0, 1fr) / minmax(0, 1fr) 16rem; padding: 0.25rem; }
+
+  .hold {
+    place-self: end center;
+    height: min(50vh, 100% - 1.5rem);
+    margin-bottom: 1rem;
+    padding: 0.5rem;
+    white-space: normal;
+  }
 }
 
 /* The menu is below the scene on a phone, and beside it elsewhere. */
-.hold-area.behind-menu { grid-template: minmax(0, 1fr) / minmax(0, 1fr); padding: 0.5rem 0 24.5rem; }
+.hold-area.behind-menu { grid-template: "stage" minmax(0, 1fr) / minmax(0, 1fr); padding: 0.5rem 0 24.5rem; }
 
 @media (min-width: 44rem) {
   .hold-area.behind-menu {

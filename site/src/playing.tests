@@ -44,3 +44,18 @@ pub fn feed(tab: BrowserTab, person: Str, time: Duration) {
 pub fn is_within_sides(inner: BoundingBox, outer: BoundingBox) -> Bool {
   outer.x <= inner.x and inner.x + inner.width <= outer.x + outer.width
 }
+
+pub fn take_advised_turn(tab: BrowserTab) {
+  if tab.count(css(".advice-chewing")) == 0 {
+    hold(tab, 1100ms)
+  } else if tab.count(css(".face-ready, .face-cross")) > 0 {
+    tab.press("space")
+  }
+
+  wait(200ms)
+}
+
+pub fn numbers(tab: BrowserTab, selector: Str) -> List<Int> {
+  cells = tab.texts(css(selector))
+  cells.map(cell => cell.replace("₹", "").to_int() else panic("the cell isn't a number"))
+}

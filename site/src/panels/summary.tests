@@ -1,5 +1,5 @@
 import test_tabs { BrowserTab, becomes_true, css, role, wait }
-import ../playing { feed, hold, open_muted, open_stall }
+import ../playing { feed, hold, numbers, open_muted, open_stall, take_advised_turn }
 
 with test_tabs
 
@@ -51,25 +51,10 @@ test "the chart steps up at each bite, and drops at each mishap" {
   expect tab.attribute(css(".round-chart path"), "d") == "M0 100 H15 V50 H20 V0 H45 V100 H600 V100"
 }
 
-fn take_advised_turn(tab: BrowserTab) {
-  if tab.count(css(".advice-chewing")) == 0 {
-    hold(tab, 1100ms)
-  } else if tab.count(css(".face-ready, .face-cross")) > 0 {
-    tab.press("space")
-  }
-
-  wait(200ms)
-}
-
 // Does what the big button says for as long as `target` is on the page.
 fn follow_the_advice(tab: BrowserTab, target: Str) {
   tab.set_frame_rate(10)
   while tab.count(target) > 0 { take_advised_turn(tab) }
-}
-
-fn numbers(tab: BrowserTab, selector: Str) -> List<Int> {
-  cells = tab.texts(css(selector))
-  cells.map(cell => cell.replace("₹", "").to_int() else panic("the cell isn't a number"))
 }
 
 fn column_total(tab: BrowserTab, column: Int) -> Int {

@@ -1,4 +1,4 @@
-.stage { position: relative; }
+.stage { position: relative; grid-area: stage; }
 
 .stage > svg {
   position: absolute;
