@@ -1,7 +1,9 @@
 // The first screen: what the game is, and which evening to play.
+import icons { Icon }
 import ../commands
 import ../game
 import ../rules/evening { Evening }
+import ../rules/goals { targets }
 import ../sound
 import ./stars { Stars }
 import ./words { rupees }
@@ -30,6 +32,7 @@ pub view Menu() {
       <legend class="sr-only">"Evening"</legend>
       for evening in Evening.all { <Choice evening={evening}/> }
     </fieldset>
+    <Targets evening={game.evening}/>
     <div class="actions">
       <button class="primary" autofocus on.click={open_stall()}>"Open the stall"</button>
       <button on.click={commands.run(:help)}>"How to play"</button>
@@ -58,4 +61,17 @@ view Choice(evening: Evening) {
       }
     </small>
   </label>
+}
+
+view Targets(evening: Evening) {
+  live target = targets(evening)
+
+  <div class="targets">
+    <ul aria-label="Targets for {evening.title}">
+      <li><Icon name={icons.star}/>"Take {rupees(@target.takings)}"</li>
+      <li><Icon name={icons.star}/>"Round of {@target.round}"</li>
+      <li><Icon name={icons.star}/>"{@target.seconds} more plates"</li>
+    </ul>
+    <p>"Your record is the most stars in one play."</p>
+  </div>
 }

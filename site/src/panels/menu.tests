@@ -22,6 +22,27 @@ test "Friday has a crowd and goals of its own" {
     == ["Take ₹650", "Reach a round of 40", "Hear “One more plate!” 8 times"]
 }
 
+test "the menu gives the chosen evening's targets, and says that stars don't add up" {
+  tab = open_muted("/")
+  tab.resize(390, 800)
+  expect tab.texts(css(".targets li")) == ["Take ₹500", "Round of 25", "6 more plates"]
+  tab.click(role(:radio, "Diwali Night"))
+  expect tab.texts(css(".targets li")) == ["Take ₹750", "Round of 50", "10 more plates"]
+  expect tab.is_visible("Your record is the most stars in one play.")
+}
+
+test "the whole menu is in view, from its title to its buttons" {
+  set_time_limit(120s)
+  tab = open_muted("/")
+  tab.click(role(:radio, "Diwali Night"))
+  for (width, height) in [(360, 640), (640, 360), (800, 390), (800, 481), (1280, 672)] {
+    tab.resize(width, height)
+    for box in tab.bounding_boxes(css("h1, .targets, .actions")) {
+      expect 0.0 <= box.y <= F64(height) - box.height
+    }
+  }
+}
+
 test "the Space that opens the stall doesn't also skip the first customer" {
   tab = open_tab("/?crowd=1")
   tab.press("space")
