@@ -2,8 +2,8 @@ import ./evening { Guest }
 import ./people { Person }
 import ./stall { hold, pass }
 
-fn alone(person: Person) -> Stall {
-  var stall = Stall(:tuesday, [Guest { person, arrives_at: 0, favorite: 0 }])
+fn alone(person: Person, gear: Gear = Gear {}) -> Stall {
+  var stall = Stall(:tuesday, [Guest { person, arrives_at: 0, favorite: 0 }], gear: gear)
   pass(edit stall, 10)
   stall
 }
@@ -32,13 +32,14 @@ test "the advice follows a shell as it fills, and then the person as they chew" 
 }
 
 type Gap = Int where 0 <= it <= 3000
-type Hold = Int where 200 <= it < 1800
+type Hold = Int where 200 <= it < 2300
 
 test "the forecast is right about every shell, whatever is already in the bowl" (
   person: Person,
+  gear: Gear,
   presses: List<(Gap, Hold)>,
 ) {
-  var stall = alone(person)
+  var stall = alone(person, gear: gear)
   var forecast_losses = 0
   for (gap, length) in presses {
     pass(edit stall, gap)
@@ -62,13 +63,14 @@ fn losses_to_come(take stall: Stall) -> Int {
 
 test "the advice is to wait just when a brimming shell, started now, would go soggy" (
   person: Person,
+  gear: Gear,
   presses: List<(Gap, Hold)>,
 ) {
-  var stall = alone(person)
+  var stall = alone(person, gear: gear)
   for (gap, length) in presses {
     pass(edit stall, gap)
     var brimming = copy stall
-    hold(edit brimming, 1200)
+    hold(edit brimming, if gear.has_ladle { 900 } else { 1200 })
     expect (advice_for(stall) == :chewing) == (losses_to_come(brimming) > losses_to_come(stall))
     hold(edit stall, length)
   }

@@ -3,13 +3,14 @@ import ./advice { advice_for }
 import ./bill { Bill }
 import ./circle { Event }
 import ./evening { Evening }
+import ./gear { Gear }
 import ./happening { Mishap }
 import ./model { Model }
 import ./plate { Farewell }
 import ./review { mishap_count }
 import ./stall { Stall }
 
-type Span = Int where 0 <= it <= 2000
+type Span = Int where 0 <= it <= 2500
 type Turns = Int where 0 <= it <= 40
 
 // Random presses seldom finish a plate, so a move may also be a run of sensible turns.
@@ -58,9 +59,9 @@ fn check_bill(bill: Bill, diary: [Event]) {
 }
 
 // Repeats the moves until the evening is over, or is well past closing time.
-fn play(evening: Evening, seed: Int, moves: [Move]) -> Stall {
+fn play(evening: Evening, seed: Int, moves: [Move], gear: Gear = Gear {}) -> Stall {
   guests = evening.guest_list(seed)
-  var both = Both { stall: Stall(evening, guests), model: Model(evening, guests) }
+  var both = Both { stall: Stall(evening, guests, gear: gear), model: Model(evening, guests, gear) }
   while not both.model.is_over() and both.model.now < 180_000 {
     for move in moves {
       both.make(move)
@@ -85,6 +86,16 @@ test "any evening goes as it does in the plain version" (
 ) {
   set_time_limit(120s)
   _ = play(evening, seed, moves)
+}
+
+test "so does an evening of a week, with any purchases" (
+  evening: Evening,
+  seed: u32,
+  gear: Gear,
+  moves: List<Move>,
+) {
+  set_time_limit(120s)
+  _ = play(evening, seed, moves, gear: gear)
 }
 
 test "so does a busy one, in which everything happens at least once" {

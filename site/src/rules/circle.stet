@@ -146,15 +146,22 @@ pub fn Circle.free_place(self, favorite: Place) -> Place? {
   none
 }
 
-pub fn Circle.join(edit self, person: Person, place: Place, now: Time) -> Event {
+pub fn Circle.join(
+  edit self,
+  person: Person,
+  place: Place,
+  now: Time,
+  hears_radio: Bool = false,
+) -> Event {
   require @places[place] is none
-  claim @places[place] == Customer(person, now) and changes_only(old self, self, place)
+  claim @places[place] == Customer(person, now, hears_radio: hears_radio)
+    and changes_only(old self, self, place)
   claim result == Event { at: now, place, person, what: :arrived }
 
   // A newcomer never takes the turn from someone who's waiting.
   claim if old @has_taker() { @turn == old @turn and @has_taker() }
 
-  @places[place] = Customer(person, now)
+  @places[place] = Customer(person, now, hears_radio: hears_radio)
   @turn = settled(@places, @turn)
   Event { at: now, place, person, what: :arrived }
 }

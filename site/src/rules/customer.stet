@@ -10,6 +10,9 @@ import ./shell { Shell, Time, latest_time, swallow_time }
 // The first shell of a plate may be a whole lap away, so people wait this much longer for it.
 pub const extra_patience = 5000
 
+// How much longer everyone waits while the radio plays.
+pub const radio_patience = 1500
+
 // Someone who has only just swallowed doesn't mind being skipped.
 pub const snub_grace = 500
 
@@ -18,6 +21,7 @@ pub const put_down_grace = 1000
 
 pub type Customer {
   pub readonly person: Person,
+  pub readonly hears_radio: Bool,
   pub readonly plates: Int = 1,
   pub readonly plate: Plate = Plate {},
   pub readonly bowl: List<Shell> = [],
@@ -39,16 +43,21 @@ pub type Customer {
   // No tip is negative, and no plate brings more than ₹24.
   claim 0 <= @tip <= 24 * (if @farewell is none { @plates - 1 } else { @plates })
   // Their deadline is too small to overflow.
-  claim @gives_up_at <= latest_time + 20_000 * @plates
+  claim @gives_up_at <= latest_time + 21_500 * @plates
 
-pub fn Customer.new(person: Person, now: Time) -> Customer {
+pub fn Customer.new(person: Person, now: Time, hears_radio: Bool = false) -> Customer {
   // They start with an empty mouth, and owe nothing.
   claim result.person == person and result.served == 0 and result.tip == 0
   claim result.plate == Plate {} and result.free_at == now and result.farewell is none
-  claim result.gives_up_at == now + person.kind.patience + 5000
+  claim result.hears_radio == hears_radio
+  claim result.gives_up_at == now + person.kind.patience + (if hears_radio { 6500 } else { 5000 })
 
-  gives_up_at = now + person.kind.patience + extra_patience
-  Customer { person, bit_at: now, free_at: now, gives_up_at }
+  gives_up_at = now + patience_of(person.kind, hears_radio) + extra_patience
+  Customer { person, hears_radio, bit_at: now, free_at: now, gives_up_at }
+}
+
+fn patience_of(kind: Kind, hears_radio: Bool) -> Int {
+  kind.patience + (if hears_radio { radio_patience } else { 0 })
 }
 
 pub fn Customer.kind(self) -> Kind { @person.kind }
@@ -216,7 +225,7 @@ fn Customer.bite(edit self, now: Time) -> Happening {
   @plate = @plate.with_bite(shell.fill)
   @bit_at = now
   @free_at = now + swallow_time(shell.fill, @kind().slowness)
-  @gives_up_at = @free_at + @kind().patience
+  @gives_up_at = @free_at + patience_of(@kind(), @hears_radio)
   :ate(shell.fill)
 }
 

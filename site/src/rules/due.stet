@@ -64,7 +64,8 @@ pub spec fn is_up_to_date(before: Customer, after: Customer, service: Service) -
       and after.plate.total_fill == before.plate.total_fill + shell.fill
       and after.bit_at == service.now
       and after.free_at == service.now + swallow_time(shell.fill, kind.slowness)
-      and after.gives_up_at == after.free_at + kind.patience
+      and after.gives_up_at
+        == after.free_at + kind.patience + (if before.hears_radio { 1500 } else { 0 })
   } else {
     after.bowl == crisp
       and after.eaten == before.eaten
@@ -76,6 +77,7 @@ pub spec fn is_up_to_date(before: Customer, after: Customer, service: Service) -
 
   has_eaten_rightly
     and after.person == before.person
+    and after.hears_radio == before.hears_radio
     and after.wasted == before.wasted + lost
     and after.plate.mishaps == (if reorders { 0 } else { before.plate.mishaps + lost })
     and after.plates == before.plates + (if reorders { 1 } else { 0 })

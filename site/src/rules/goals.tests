@@ -25,11 +25,11 @@ fn take_careful_turn(edit stall: Stall) {
   customer = stall.circle.places[stall.circle.turn] else return
   spare = time_to_spare(stall)
   is_packed = stall.circle.places.count(wants_shell) >= 5
-  length = spare.clamp(tap_time, if is_packed { 1000 } else { pour_time }) / 10 * 10
+  length = spare.clamp(tap_time, if is_packed { 1000 } else { pour_time(stall.gear) }) / 10 * 10
   served_at = stall.now + length
-  if not would_go_soggy(customer, poured(stall.now, served_at), served_at) {
+  if not would_go_soggy(customer, poured(stall.now, served_at, stall.gear), served_at) {
     hold(edit stall, length)
-  } else if spare < 2 * pour_time {
+  } else if spare < 2 * pour_time(stall.gear) {
     hold(edit stall, 80)
   }
 }

@@ -2,6 +2,7 @@
 // and evenings with the real one, and the words that the diary is written in.
 import ./circle { Event, Place }
 import ./evening { Evening, Guest }
+import ./gear { Gear }
 import ./happening { Happening }
 import ./people { Person }
 
@@ -19,6 +20,7 @@ data Eater {
 
 pub data Model {
   evening: Evening,
+  gear: Gear,
   line: List<Guest>,
   now: Int = 0,
   eaters: Map<Int, Eater> = Map(),
@@ -29,13 +31,25 @@ pub data Model {
   diary: List<Event> = [],
 }
 
-pub fn Model.new(evening: Evening, guests: List<Guest>) -> Model {
-  var model = Model { evening, line: guests }
+pub fn Model.new(evening: Evening, guests: List<Guest>, gear: Gear) -> Model {
+  var model = Model { evening, gear, line: guests }
   model.admit()
   model
 }
 
 pub fn Model.is_over(self) -> Bool { @now >= 120_000 and @eaters.size == 0 }
+
+fn Model.time_to_brim(self) -> Int {
+  if @gear.has_ladle { 900 } else { 1200 }
+}
+
+fn Model.extra_crispness(self) -> Int {
+  if @gear.has_thick_shells { 500 } else { 0 }
+}
+
+fn Model.patience(self, person: Person) -> Int {
+  person.kind.patience + (if @gear.has_radio { 1500 } else { 0 })
+}
 
 pub fn Model.press(edit self) {
   if @pressed_at is none and @is_owed(@turn) { @pressed_at = @now }
@@ -53,8 +67,8 @@ pub fn Model.release(edit self) {
   @pressed_at = none
   held = @now - since
   if held >= 200 {
-    fill = min(held, 1200) / 12
-    collapses_at = min(@now, since + 1200) + 4600 - 40 * fill
+    fill = min(100 * held / @time_to_brim(), 100)
+    collapses_at = min(@now, since + @time_to_brim()) + 4600 - 40 * fill + @extra_crispness()
     @eaters[@turn].bowl.push(Waiting { fill, collapses_at })
     @write(@turn, :served(fill))
   } else if @eaters[@turn].bowl.is_empty() and @now - @eaters[@turn].free_at >= 500 {
@@ -70,7 +84,7 @@ pub fn Model.release(edit self) {
 pub fn Model.tick(edit self) {
   if @is_over() { return }
   @now += 10
-  if @pressed_at == @now - 1800 {
+  if @pressed_at == @now - @time_to_brim() - 600 - @extra_crispness() {
     @pressed_at = none
     @write(@turn, :mishap(:burst))
   }
@@ -93,12 +107,13 @@ fn Model.attend(edit self, place: Place, tip_rate: Int) {
 
   if @now < @eaters[place].free_at { return }
   kind = @eaters[place].person.kind
+  patience = @patience(@eaters[place].person)
   if not @eaters[place].bowl.is_empty() {
     edit eater = @eaters[place]
     fill = eater.bowl.remove(0).fill
     eater.fills.push(fill)
     eater.free_at = @now + (1200 + 28 * fill) * kind.slowness / 100
-    eater.gives_up_at = eater.free_at + kind.patience
+    eater.gives_up_at = eater.free_at + patience
     @write(place, :ate(fill))
   } else if @eaters[place].fills.size == kind.plate_size {
     @judge_plate(place, tip_rate)
@@ -140,7 +155,7 @@ fn Model.admit(edit self) {
   guest = @line.remove(0)
   var place = guest.favorite
   while @eaters.has(place) { place = (place + 1) % 6 }
-  gives_up_at = @now + guest.person.kind.patience + 5000
+  gives_up_at = @now + @patience(guest.person) + 5000
   @eaters[place] = Eater { person: guest.person, free_at: @now, gives_up_at }
   @write(place, :arrived)
   @find_turn(0)

@@ -8,6 +8,7 @@ import ./customer { Customer, Service, is_given, is_skipped }
 import ./diary { bites_by, departures_of, longest_round, present_round, tips_in }
 import ./due { is_attended }
 import ./evening { Evening, Guest, is_open_at }
+import ./gear { Gear }
 import ./people { Person }
 import ./plate { Plate }
 import ./round { Round }
@@ -21,6 +22,7 @@ pub const leaving_time = 1400
 
 pub type Stall {
   pub readonly evening: Evening,
+  pub readonly gear: Gear,
   pub readonly to_come: List<Guest>,
   pub readonly now: Time = 0,
   pub readonly circle: Circle = Circle(),
@@ -31,7 +33,7 @@ pub type Stall {
 }
   // A shell in the hand is always for somebody, and hasn't collapsed.
   claim if @pressed_at is some(since) {
-    since <= @now and @circle.has_taker() and poured(since, @now).is_crisp(@now)
+    since <= @now and @circle.has_taker() and poured(since, @now, @gear).is_crisp(@now)
   }
   // Nor is a collapsed shell ever left in a bowl.
   claim every guest in @circle.places {
@@ -52,19 +54,24 @@ pub type Stall {
       and bill_count(@circle.bills, person) == departures_of(@diary, person)
   }
   claim @circle.tips_given() == tips_in(@diary)
-  claim every method { @evening == old @evening }
+  claim every method { @evening == old @evening and @gear == old @gear }
 
-pub fn Stall.new(evening: Evening, guests: List<Guest>) -> Stall {
+pub fn Stall.new(evening: Evening, guests: List<Guest>, gear: Gear = Gear {}) -> Stall {
   claim result.evening == evening and result.now == 0 and result.circle.served == 0
-  claim result.next_entry_at == 0
+  claim result.gear == gear and result.next_entry_at == 0
 
   // No guest is lost. Each is still to come, unless they're the first and have stepped up.
   claim result.to_come == guests
-    or (result.to_come == guests[1..] and result.circle.places.has(Customer(guests[0].person, 0)))
+    or (result.to_come == guests[1..] and result.circle.places.has(newcomer(guests[0], 0, gear)))
 
-  var stall = Stall { evening, to_come: guests }
+  var stall = Stall { evening, gear, to_come: guests }
   stall.admit_guest()
   stall
+}
+
+// This guest, as they step up to a stall that has this gear.
+spec fn newcomer(guest: Guest, now: Time, gear: Gear) -> Customer {
+  Customer(guest.person, now, hears_radio: gear.has_radio)
 }
 
 pub fn Stall.is_open(self) -> Bool { is_open_at(@now) }
@@ -77,9 +84,9 @@ pub fn Stall.is_over(self) -> Bool {
 }
 
 pub fn Stall.in_hand(self) -> Shell? {
-  claim result == if @pressed_at is some(since) { some(poured(since, @now)) } else { none }
+  claim result == if @pressed_at is some(since) { some(poured(since, @now, @gear)) } else { none }
 
-  poured(try @pressed_at, @now)
+  poured(try @pressed_at, @now, @gear)
 }
 
 spec fn Stall.time_held(self) -> Int { @now - (@pressed_at else @now) }
@@ -190,7 +197,7 @@ pub fn Stall.release(edit self, length: Int) {
   event = if length < tap_time {
     @circle.skip(@now)
   } else {
-    @circle.serve(poured(since, @now), @now)
+    @circle.serve(poured(since, @now, @gear), @now)
   }
 
   note(event, edit @diary, edit @round)
@@ -249,9 +256,12 @@ fn Stall.step(edit self) {
       and is_next(@circle.places, old @circle.turn, @circle.turn)
   }
 
-  // A shell bursts after 1.8 seconds in the hand, and stays there until then.
+  // A shell bursts after 1.8 seconds in the hand, and stays there until then. The big ladle takes
+  // 0.3 off that, and thick shells add 0.5.
   claim @now == old @now + 10
-  spec bursts = old @time_held() + 10 >= 1800
+  spec thin_limit = if old @gear.has_ladle { 1500 } else { 1800 }
+  spec limit = thin_limit + (if old @gear.has_thick_shells { 500 } else { 0 })
+  spec bursts = old @time_held() + 10 >= limit
   claim @pressed_at == if bursts { none } else { old @pressed_at }
 
   // Everyone goes by the real time, by whether it's before nine, and by the present round.
@@ -287,11 +297,11 @@ fn Stall.step(edit self) {
     is_attended(guest, @circle.places[place], before.service_at(place, told))
       or (is_attended(guest, none, before.service_at(place, told))
         and @to_come != old @to_come
-        and @circle.places[place] == Customer(old @to_come[0].person, @now))
+        and @circle.places[place] == newcomer(old @to_come[0], @now, @gear))
   }
 
   @now += tick
-  if @pressed_at is some(since) and not poured(since, @now).is_crisp(@now) {
+  if @pressed_at is some(since) and not poured(since, @now, @gear).is_crisp(@now) {
     @pressed_at = none
     note(burst_event(@circle, @now), edit @diary, edit @round)
   }
@@ -338,7 +348,7 @@ fn Stall.admit_guest(edit self) {
       and arrival == Event { ..arrival, at: @now, person: old @to_come[0].person, what: :arrived }
       and @diary == old @diary + [arrival]
       and old @circle.places[arrival.place] is none
-      and @circle.places[arrival.place] == Customer(arrival.person, @now)
+      and @circle.places[arrival.place] == newcomer(old @to_come[0], @now, @gear)
       and changes_only(old @circle, @circle, arrival.place)
   } else {
     identical(self, old self)
@@ -348,7 +358,8 @@ fn Stall.admit_guest(edit self) {
   if @circle.headcount() >= @evening.crowd { return }
   place = @circle.free_place(@to_come[0].favorite) else return
   guest = @to_come.remove(0)
-  note(@circle.join(guest.person, place, @now), edit @diary, edit @round)
+  arrival = @circle.join(guest.person, place, @now, hears_radio: @gear.has_radio)
+  note(arrival, edit @diary, edit @round)
 }
 
 // This can't take the whole stall, whose claims don't hold until every event has been noted.

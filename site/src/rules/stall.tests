@@ -1,9 +1,9 @@
 import ./evening { closing_time }
 import ./happening { Happening }
 
-fn stall_with(people: [Person]) -> Stall {
+fn stall_with(people: [Person], gear: Gear = Gear {}) -> Stall {
   guests = people.map(person => Guest { person, arrives_at: 0, favorite: 0 })
-  var stall = Stall(:tuesday, guests)
+  var stall = Stall(:tuesday, guests, gear: gear)
   stall.advance_to(100)
   stall
 }
@@ -49,6 +49,53 @@ test "a shell that's held too long bursts, and the same person is still next" {
   hold(edit stall, 1800)
   expect latest(stall) == (:imran, :mishap(:burst))
   expect stall.circle.turn == 1 and stall.round == Round { length: 0, longest: 1 }
+}
+
+test "the big ladle fills a shell in 0.9 seconds, and a tap is still under 0.2" {
+  (length, happening) = each(
+    (190, Happening.skipped),
+    (200, Happening.served(22)),
+    (450, Happening.served(50)),
+    (890, Happening.served(98)),
+    (900, Happening.served(100)),
+  )
+  var stall = stall_with([:zoya], gear: Gear { has_ladle: true })
+  hold(edit stall, length)
+  expect latest(stall) == (:zoya, happening)
+}
+
+test "a shell bursts sooner with the big ladle, and later if it's thick" {
+  (gear, bursts_after) = each(
+    (Gear { has_ladle: true }, 1500),
+    (Gear { has_thick_shells: true }, 2300),
+    (Gear { has_ladle: true, has_thick_shells: true }, 2000),
+    (Gear { has_radio: true }, 1800),
+  )
+  var stall = stall_with([:zoya], gear: gear)
+  stall.press()
+  pass(edit stall, bursts_after - 10)
+  expect stall.in_hand()?.fill == 100
+  pass(edit stall, 10)
+  expect latest(stall) == (:zoya, :mishap(:burst))
+}
+
+test "a thick shell that's half full collapses after 3.1 seconds in the bowl" {
+  var stall = stall_with([:dadaji], gear: Gear { has_thick_shells: true })
+  hold(edit stall, 1200)
+  hold(edit stall, 600)
+  pass(edit stall, 3090)
+  expect latest(stall) == (:dadaji, :served(50))
+  pass(edit stall, 10)
+  expect latest(stall) == (:dadaji, :mishap(:soggy))
+}
+
+test "the radio adds 1.5 seconds to the wait for a first shell, and for each later one" {
+  // Imran swallows a brimming shell at 4,310, and his own patience is 3,400.
+  (is_fed, leaves_at) = each((false, 9900), (true, 9210))
+  var stall = stall_with([:imran], gear: Gear { has_radio: true })
+  if is_fed { hold(edit stall, 1200) }
+  stall.advance_to(20_000)
+  expect stall.diary.last().map(it => (it.at, it.what)) == (leaves_at, :mishap(:walked_off))
 }
 
 test "pressing again doesn't start the shell over, and putting it down serves nobody" {
