@@ -34,7 +34,7 @@ pub fn advice_for(stall: Stall) -> Advice {
   shell = stall.in_hand() else return before_pouring(customer, stall.now, stall.gear)
   if would_go_soggy(customer, shell, stall.now) { return :would_spoil }
   if shell.fill == 100 { return :about_to_burst }
-  if shell.fill < customer.kind().standard { :too_thin } else { :good }
+  if shell.fill < customer.standard() { :too_thin } else { :good }
 }
 
 // It's time to start once even a brimming shell would last.

@@ -1,5 +1,5 @@
 import ./evening { Guest }
-import ./people { Person }
+import ./people { Person, Standing }
 import ./stall { hold, pass }
 
 fn alone(person: Person, gear: Gear = Gear {}) -> Stall {
@@ -29,6 +29,17 @@ test "the advice follows a shell as it fills, and then the person as they chew" 
   stall.put_down()
   pass(edit stall, 4800)
   expect advice_for(stall) == :nearly_ready
+}
+
+test "the advice is to keep pouring for longer for a doubter" {
+  (standing, enough) =
+    each((Standing.stranger, 780), (Standing.regular, 780), (Standing.doubter, 900))
+  var stall = Stall(:tuesday, [Guest { person: :kavya, arrives_at: 0, favorite: 0, standing }])
+  stall.press()
+  pass(edit stall, enough - 10)
+  expect advice_for(stall) == :too_thin
+  pass(edit stall, 10)
+  expect advice_for(stall) == :good
 }
 
 type Gap = Int where 0 <= it <= 3000

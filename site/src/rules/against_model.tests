@@ -6,6 +6,7 @@ import ./evening { Evening }
 import ./gear { Gear }
 import ./happening { Mishap }
 import ./model { Model }
+import ./people { Standing }
 import ./plate { Farewell }
 import ./review { mishap_count }
 import ./stall { Stall }
@@ -59,8 +60,15 @@ fn check_bill(bill: Bill, diary: [Event]) {
 }
 
 // Repeats the moves until the evening is over, or is well past closing time.
-fn play(evening: Evening, seed: Int, moves: [Move], gear: Gear = Gear {}) -> Stall {
-  guests = evening.guest_list(seed)
+fn play(
+  evening: Evening,
+  seed: Int,
+  moves: [Move],
+  gear: Gear = Gear {},
+  standings: [Standing] = [],
+) -> Stall {
+  var guests = evening.guest_list(seed)
+  for index, standing in standings { guests[index].standing = standing }
   var both = Both { stall: Stall(evening, guests, gear: gear), model: Model(evening, guests, gear) }
   while not both.model.is_over() and both.model.now < 180_000 {
     for move in moves {
@@ -88,14 +96,15 @@ test "any evening goes as it does in the plain version" (
   _ = play(evening, seed, moves)
 }
 
-test "so does an evening of a week, with any purchases" (
+test "so does an evening of a week, with any purchases, regulars and doubters" (
   evening: Evening,
   seed: u32,
   gear: Gear,
+  standings: [Standing; 11],
   moves: List<Move>,
 ) {
   set_time_limit(120s)
-  _ = play(evening, seed, moves, gear: gear)
+  _ = play(evening, seed, moves, gear: gear, standings: standings)
 }
 
 test "so does a busy one, in which everything happens at least once" {
@@ -105,4 +114,15 @@ test "so does a busy one, in which everything happens at least once" {
   expect every mishap in Mishap.all { stalls.any(stall => mishap_count(stall.diary, mishap) > 0) }
   expect every farewell in Farewell.all { bills.any(bill => bill.farewell == farewell) }
   expect stalls.any(stall => stall.round.longest >= 30 and not stall.to_come.is_empty())
+}
+
+test "so does a busy one in a week, where regulars have an extra plate and doubters are let down" {
+  gear = Gear { has_ladle: true, has_radio: true, has_thick_shells: true }
+  moves = [Move.sensible(40), :hold(700), :hold(600), :hold(2100), :put_down(700)]
+  [regulars, doubters] = [Standing.regular, :doubter].map(standing => {
+    play(:tuesday, 1, moves, gear: gear, standings: List.filled(11, standing)).circle.bills
+  }) else panic("there are two evenings")
+
+  expect regulars.any(bill => bill.eaten > bill.person.kind.appetite * bill.person.kind.plate_size)
+  expect doubters.any(bill => bill.farewell == :unimpressed)
 }

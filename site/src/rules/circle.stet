@@ -4,7 +4,7 @@ import ./customer { Customer, Service, is_asked_to_wait, is_given, is_skipped }
 import ./diary { bites_by, departures_of, tips_in }
 import ./due { farewell_due, happenings_due, is_attended }
 import ./happening { Happening }
-import ./people { Person }
+import ./people { Person, Standing }
 import ./shell { Shell, Time }
 
 pub const place_count = 6
@@ -151,17 +151,18 @@ pub fn Circle.join(
   person: Person,
   place: Place,
   now: Time,
+  standing: Standing = :stranger,
   hears_radio: Bool = false,
 ) -> Event {
   require @places[place] is none
-  claim @places[place] == Customer(person, now, hears_radio: hears_radio)
+  claim @places[place] == Customer(person, now, standing: standing, hears_radio: hears_radio)
     and changes_only(old self, self, place)
   claim result == Event { at: now, place, person, what: :arrived }
 
   // A newcomer never takes the turn from someone who's waiting.
   claim if old @has_taker() { @turn == old @turn and @has_taker() }
 
-  @places[place] = Customer(person, now, hears_radio: hears_radio)
+  @places[place] = Customer(person, now, standing: standing, hears_radio: hears_radio)
   @turn = settled(@places, @turn)
   Event { at: now, place, person, what: :arrived }
 }

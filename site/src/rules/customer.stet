@@ -2,10 +2,10 @@
 // free, and is then either eaten or has already collapsed.
 import ./due { farewell_due, happenings_due, is_up_to_date }
 import ./happening { Happening }
-import ./people { Kind, Person }
-import ./plate { Farewell, Plate }
+import ./people { Kind, Person, Standing }
+import ./plate { Farewell, Plate, regular_tip }
 import ./round { TipRate }
-import ./shell { Shell, Time, latest_time, swallow_time }
+import ./shell { Fill, Shell, Time, latest_time, swallow_time }
 
 // The first shell of a plate may be a whole lap away, so people wait this much longer for it.
 pub const extra_patience = 5000
@@ -21,6 +21,7 @@ pub const put_down_grace = 1000
 
 pub type Customer {
   pub readonly person: Person,
+  pub readonly standing: Standing,
   pub readonly hears_radio: Bool,
   pub readonly plates: Int = 1,
   pub readonly plate: Plate = Plate {},
@@ -38,22 +39,29 @@ pub type Customer {
   claim @served == @eaten + @wasted + @bowl.size and @wasted >= 0
   // Nobody gets more than they ordered, or orders more than they have room for.
   claim @plate.eaten + @bowl.size <= @person.kind.plate_size
-  claim 1 <= @plates <= @person.kind.appetite
+  claim 1 <= @plates <= @person.kind.appetite_as(@standing)
   claim @eaten == (@plates - 1) * @person.kind.plate_size + @plate.eaten
-  // No tip is negative, and no plate brings more than ₹24.
-  claim 0 <= @tip <= 24 * (if @farewell is none { @plates - 1 } else { @plates })
+  // No tip is negative, and no plate brings more than ₹24, or ₹29 from a regular.
+  claim 0 <= @tip <= 29 * (if @farewell is none { @plates - 1 } else { @plates })
+  claim @standing == :regular
+    or @tip <= 24 * (if @farewell is none { @plates - 1 } else { @plates })
   // Their deadline is too small to overflow.
   claim @gives_up_at <= latest_time + 21_500 * @plates
 
-pub fn Customer.new(person: Person, now: Time, hears_radio: Bool = false) -> Customer {
+pub fn Customer.new(
+  person: Person,
+  now: Time,
+  standing: Standing = :stranger,
+  hears_radio: Bool = false,
+) -> Customer {
   // They start with an empty mouth, and owe nothing.
   claim result.person == person and result.served == 0 and result.tip == 0
   claim result.plate == Plate {} and result.free_at == now and result.farewell is none
-  claim result.hears_radio == hears_radio
+  claim result.standing == standing and result.hears_radio == hears_radio
   claim result.gives_up_at == now + person.kind.patience + (if hears_radio { 6500 } else { 5000 })
 
   gives_up_at = now + patience_of(person.kind, hears_radio) + extra_patience
-  Customer { person, hears_radio, bit_at: now, free_at: now, gives_up_at }
+  Customer { person, standing, hears_radio, bit_at: now, free_at: now, gives_up_at }
 }
 
 fn patience_of(kind: Kind, hears_radio: Bool) -> Int {
@@ -61,6 +69,10 @@ fn patience_of(kind: Kind, hears_radio: Bool) -> Int {
 }
 
 pub fn Customer.kind(self) -> Kind { @person.kind }
+
+pub fn Customer.standard(self) -> Fill { @kind().standard_as(@standing) }
+
+pub fn Customer.is_pleased(self) -> Bool { @plate.pleases(@kind(), @standing) }
 
 pub fn Customer.shells_to_come(self) -> Int { @kind().plate_size - @plate.eaten - @bowl.size }
 
@@ -170,7 +182,7 @@ pub fn Customer.advance(edit self, service: Service) -> List<Happening> {
     @free_at == service.now + swallow_time(crisp[0].fill, @kind().slowness)
   }
 
-  claim @served == old @served and @person == old @person
+  claim @served == old @served and @person == old @person and @standing == old @standing
 
   // The plate is judged by the shells that were really eaten, and those that really collapsed.
   claim if @plates == old @plates {
@@ -184,7 +196,8 @@ pub fn Customer.advance(edit self, service: Service) -> List<Happening> {
   // and have room for more while the stall is open.
   spec kind = old @kind()
   spec is_finished = old @plate.eaten == kind.plate_size and not old @is_chewing(service.now)
-  spec is_keen = old @plate.pleases(kind) and old @plates < kind.appetite
+  spec standing = old @standing
+  spec is_keen = old @plate.pleases(kind, standing) and old @plates < kind.appetite_as(standing)
   claim @plates == old @plates + (if is_finished and is_keen and service.is_open { 1 } else { 0 })
 
   // Nobody leaves in the middle of a plate, unless they've waited too long with nothing on its way.
@@ -233,8 +246,9 @@ fn Customer.finish_plate(edit self, service: Service) -> Happening {
   require @plate.eaten == @kind().plate_size
   proved require @farewell is none
 
-  tip = @plate.tip(@kind()) * service.tip_rate
-  verdict = @plate.verdict(@kind(), @plates, service.is_open)
+  extra = if @standing == :regular and @is_pleased() { regular_tip } else { 0 }
+  tip = @plate.tip(@kind(), @standing) * service.tip_rate + extra
+  verdict = @plate.verdict(@kind(), @standing, @plates, service.is_open)
   @tip += tip
   match verdict {
     :another => {

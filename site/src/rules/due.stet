@@ -24,12 +24,13 @@ spec fn deed_due(customer: Customer, service: Service) -> Deed {
 }
 
 spec fn verdict_due(customer: Customer, service: Service) -> Verdict {
-  customer.plate.verdict(customer.person.kind, customer.plates, service.is_open)
+  customer.plate.verdict(customer.person.kind, customer.standing, customer.plates, service.is_open)
 }
 
 spec fn tip_due(customer: Customer, service: Service) -> Int {
   if deed_due(customer, service) is not :finish { return 0 }
-  customer.plate.tip(customer.person.kind) * service.tip_rate
+  multiplied = customer.plate.tip(customer.person.kind, customer.standing) * service.tip_rate
+  if multiplied > 0 and customer.standing == :regular { multiplied + 5 } else { multiplied }
 }
 
 pub spec fn farewell_due(customer: Customer, service: Service) -> Farewell? {
@@ -77,6 +78,7 @@ pub spec fn is_up_to_date(before: Customer, after: Customer, service: Service) -
 
   has_eaten_rightly
     and after.person == before.person
+    and after.standing == before.standing
     and after.hears_radio == before.hears_radio
     and after.wasted == before.wasted + lost
     and after.plate.mishaps == (if reorders { 0 } else { before.plate.mishaps + lost })

@@ -1,7 +1,7 @@
 // The three evenings that can be played, and who turns up when.
 import random
 import ./circle { Place, place_count }
-import ./people { Kind, Person }
+import ./people { Kind, Person, Standing }
 
 // The stall is open from seven until nine, and a minute of that passes in a second.
 pub const closing_time = 120_000
@@ -19,7 +19,7 @@ pub table Evening | title: Str      | guests: Int | crowd: Int {
   diwali          | "Diwali Night"  | 20          | 6
 }
 
-pub data Guest { person: Person, arrives_at: Int, favorite: Place }
+pub data Guest { person: Person, arrives_at: Int, favorite: Place, standing: Standing = :stranger }
 
 // Everyone who'll come, in order. The same seed gives the same evening.
 pub fn Evening.guest_list(self, seed: Int) -> List<Guest> {

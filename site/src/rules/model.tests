@@ -4,12 +4,13 @@ import ./circle { Event, Place }
 import ./evening { Evening, Guest }
 import ./gear { Gear }
 import ./happening { Happening }
-import ./people { Person }
+import ./people { Person, Standing }
 
 data Waiting { fill: Int, collapses_at: Int }
 
 data Eater {
   person: Person,
+  standing: Standing,
   free_at: Int,
   gives_up_at: Int,
   bowl: List<Waiting> = [],
@@ -126,10 +127,10 @@ fn Model.judge_plate(edit self, place: Place, tip_rate: Int) {
   edit eater = @eaters[place]
   kind = eater.person.kind
   mark = eater.fills.sum() / eater.fills.size - 15 * eater.mishaps
-  tip = (mark / 10 - 4) * tip_rate
-  if mark < kind.standard {
+  tip = (mark / 10 - 4) * tip_rate + (if eater.standing == :regular { 5 } else { 0 })
+  if mark < kind.standard + (if eater.standing == :doubter { 10 } else { 0 }) {
     @leave(place, :finished(:leave(:unimpressed), 0))
-  } else if eater.plates == kind.appetite {
+  } else if eater.plates == kind.appetite + (if eater.standing == :regular { 1 } else { 0 }) {
     @leave(place, :finished(:leave(:full), tip))
   } else if @now >= 120_000 {
     @leave(place, :finished(:leave(:closing_time), tip))
@@ -156,7 +157,13 @@ fn Model.admit(edit self) {
   var place = guest.favorite
   while @eaters.has(place) { place = (place + 1) % 6 }
   gives_up_at = @now + @patience(guest.person) + 5000
-  @eaters[place] = Eater { person: guest.person, free_at: @now, gives_up_at }
+  @eaters[place] = Eater {
+    person: guest.person,
+    standing: guest.standing,
+    free_at: @now,
+    gives_up_at,
+  }
+
   @write(place, :arrived)
   @find_turn(0)
 }

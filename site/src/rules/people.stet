@@ -20,6 +20,28 @@ pub table Kind | plate_size: PlateSize | appetite: Appetite | slowness: Slowness
   wrestler    | 6 | 3 | 60  | 4600 | 75
 }
 
+// What someone remembers of their latest visit this week. In a single evening, all are strangers.
+pub type Standing = stranger | regular | doubter
+
+pub const doubter_margin = 10
+
+// The mark that their plates need.
+pub fn Kind.standard_as(self, standing: Standing) -> Fill {
+  claim result == @standard + (if standing == :doubter { 10 } else { 0 })
+
+  // Nobody is impossible to please.
+  claim result <= 90
+
+  if standing == :doubter { @standard + doubter_margin } else { @standard }
+}
+
+// The most plates that they'll eat.
+pub fn Kind.appetite_as(self, standing: Standing) -> Appetite {
+  claim result == @appetite + (if standing == :regular { 1 } else { 0 })
+
+  if standing == :regular { @appetite + 1 } else { @appetite }
+}
+
 pub table Person | title: Str | kind: Kind {
   pinky          | "Pinky"    | :child
   chintu         | "Chintu"   | :child

@@ -1,10 +1,13 @@
 // A plate is a run of shells that someone has ordered. How it went decides their tip, and whether
 // they ask for another.
-import ./people { Kind, largest_plate }
+import ./people { Kind, Standing, largest_plate }
 import ./shell { Fill }
 
 // What a soggy shell or a missed turn takes off a plate's mark.
 pub const mishap_penalty = 15
+
+// What a regular adds to a pleasing plate's tip, after the round has multiplied it.
+pub const regular_tip = 5
 
 pub type Mark = Int where 0 <= it <= 100
 
@@ -31,51 +34,61 @@ pub fn Plate.mark(self) -> Mark {
   max(@total_fill / @eaten - mishap_penalty * @mishaps, 0)
 }
 
-pub fn Plate.pleases(self, kind: Kind) -> Bool {
+pub fn Plate.pleases(self, kind: Kind, standing: Standing) -> Bool {
   claim never panics
-  claim result == (@eaten > 0 and @total_fill >= (kind.standard + 15 * @mishaps) * @eaten)
+  claim result
+    == (@eaten > 0 and @total_fill >= (kind.standard_as(standing) + 15 * @mishaps) * @eaten)
 
   // Even brimming shells can't make up for four mishaps, and a flawless plate pleases anybody.
   claim if @mishaps >= 4 or @eaten == 0 { not result }
-  claim if @mishaps == 0 and @eaten > 0 { result == (@total_fill >= kind.standard * @eaten) }
+  claim if @mishaps == 0 and @eaten > 0 {
+    result == (@total_fill >= kind.standard_as(standing) * @eaten)
+  }
 
-  @mark() >= kind.standard
+  @mark() >= kind.standard_as(standing)
 }
 
 // In rupees, before the round multiplies it.
-pub fn Plate.tip(self, kind: Kind) -> Int {
+pub fn Plate.tip(self, kind: Kind, standing: Standing) -> Int {
   claim never panics
-  claim (result > 0) == @pleases(kind)
+  claim (result > 0) == @pleases(kind, standing)
   claim 0 <= result <= 6
 
   // A mark in the fifties earns ₹1, one in the sixties ₹2, and so on.
-  claim if @pleases(kind) { result == @mark() / 10 - 4 }
+  claim if @pleases(kind, standing) { result == @mark() / 10 - 4 }
 
-  if @pleases(kind) { 1 + (@mark() - 50) / 10 } else { 0 }
+  if @pleases(kind, standing) { 1 + (@mark() - 50) / 10 } else { 0 }
 }
 
 pub type Farewell = full | unimpressed | closing_time | fed_up
 pub type Verdict = another | leave(Farewell)
 
 // What someone does when they've finished their plate number `plates`.
-pub fn Plate.verdict(self, kind: Kind, plates: Int, is_open: Bool) -> Verdict {
-  claim (result == :another) == (@pleases(kind) and plates < kind.appetite and is_open)
+pub fn Plate.verdict(self, kind: Kind, standing: Standing, plates: Int, is_open: Bool) -> Verdict {
+  claim (result == :another)
+    == (@pleases(kind, standing) and plates < kind.appetite_as(standing) and is_open)
   claim result != :leave(:fed_up)
-  claim (result == :leave(:unimpressed)) == not @pleases(kind)
-  claim (result == :leave(:full)) == (@pleases(kind) and plates >= kind.appetite)
+  claim (result == :leave(:unimpressed)) == not @pleases(kind, standing)
+  claim (result == :leave(:full))
+    == (@pleases(kind, standing) and plates >= kind.appetite_as(standing))
 
-  if not @pleases(kind) { return :leave(:unimpressed) }
-  if plates >= kind.appetite { return :leave(:full) }
+  if not @pleases(kind, standing) { return :leave(:unimpressed) }
+  if plates >= kind.appetite_as(standing) { return :leave(:full) }
   if is_open { :another } else { :leave(:closing_time) }
 }
 
 // Serving someone better never costs the vendor a second plate or a tip.
-pub proof fn better_plates_please_more(worse: Plate, better: Plate, kind: Kind) {
+pub proof fn better_plates_please_more(
+  worse: Plate,
+  better: Plate,
+  kind: Kind,
+  standing: Standing,
+) {
   require better.eaten == worse.eaten
   require better.total_fill >= worse.total_fill and better.mishaps <= worse.mishaps
   claim better.mark() >= worse.mark()
-  claim better.tip(kind) >= worse.tip(kind)
-  claim if worse.pleases(kind) { better.pleases(kind) }
+  claim better.tip(kind, standing) >= worse.tip(kind, standing)
+  claim if worse.pleases(kind, standing) { better.pleases(kind, standing) }
 }
 
 pub proof fn a_fuller_shell_never_pleases_less(plate: Plate, lighter: Fill, fuller: Fill) {

@@ -1,5 +1,6 @@
 import ./evening { closing_time }
 import ./happening { Happening }
+import ./people { Standing }
 
 fn stall_with(people: [Person], gear: Gear = Gear {}) -> Stall {
   guests = people.map(person => Guest { person, arrives_at: 0, favorite: 0 })
@@ -164,9 +165,10 @@ test "the last moment to step up is just before nine" {
   expect stall.circle.bills.size == bills
 }
 
-// Fills a shell to the brim for someone who's alone, and waits until they've swallowed it.
-fn feed(edit stall: Stall) {
-  hold(edit stall, 1200)
+// Fills a shell, usually to the brim, for someone who's alone, and waits until they've swallowed
+// it.
+fn feed(edit stall: Stall, length: Int = 1200) {
+  hold(edit stall, length)
   pass(edit stall, 10)
   while stall.circle.places[0] is some(customer) and customer.is_chewing(stall.now) {
     pass(edit stall, 10)
@@ -200,6 +202,34 @@ test "a tip goes by the present round, so it falls again after a break" {
   expect plates_finished(stall)
     == [:finished(:another, 6), :finished(:another, 12), :finished(:leave(:full), 6)]
   expect (stall.billed(), stall.tips(), stall.takings()) == (90, 24, 114)
+}
+
+// Kavya is alone, and is served shells that took `length` to pour until she leaves.
+fn kavya_eats(standing: Standing, length: Int) -> Stall {
+  var stall = Stall(:tuesday, [Guest { ..guest_at(:kavya, 0), standing }])
+  while not stall.circle.is_empty() { feed(edit stall, length: length) }
+  stall
+}
+
+test "a regular has one more plate, and adds ₹5 to each tip after the round has multiplied it" {
+  stall = kavya_eats(:regular, 900)
+  expect plates_finished(stall)
+    == [:finished(:another, 8), :finished(:another, 8), :finished(:leave(:full), 11)]
+  expect stall.circle.bills.map(bill => (bill.amount, bill.tip)) == [(60, 27)]
+}
+
+test "a regular adds nothing for a plate that didn't please" {
+  expect plates_finished(kavya_eats(:regular, 770)) == [:finished(:leave(:unimpressed), 0)]
+}
+
+test "a doubter is content with a mark 10 higher than their kind's, and with no less" {
+  expect plates_finished(kavya_eats(:doubter, 900))
+    == [:finished(:another, 3), :finished(:leave(:full), 3)]
+
+  stall = kavya_eats(:doubter, 890)
+  expect stall.diary.count(event => event.what == :ate(74)) == 4
+  expect stall.circle.bills.map(bill => (bill.farewell, bill.amount, bill.tip))
+    == [(:unimpressed, 20, 0)]
 }
 
 type Span = Int where 0 <= it <= 2000

@@ -69,7 +69,6 @@ view Bowl(shells: List<Shell>, now: Int) {
 // There's a dot for each shell of the plate, and a heart once the plate is pleasing them.
 view NameTag(customer: Customer) {
   live size = customer.kind().plate_size
-  live is_pleased = customer.plate.pleases(customer.kind())
 
   <g class="tag" transform="translate(0 132)">
     <rect x="-68" width="136" height="50" rx="16"/>
@@ -83,7 +82,7 @@ view NameTag(customer: Customer) {
         r="6"
       />
     }
-    if @is_pleased {
+    if customer.is_pleased() {
       <path class="heart" d="M64 14 C40 -2 52 -18 64 -7 C76 -18 88 -2 64 14 Z"/>
     }
   </g>

@@ -37,7 +37,7 @@ pub view Scene(stall: Stall) {
           />
         }
       }
-      <BigShell shell={stall.in_hand()} now={stall.now} standard={@taker?.kind().standard}/>
+      <BigShell shell={stall.in_hand()} now={stall.now} standard={@taker?.standard()}/>
       <Reactions stall={stall}/>
     </svg>
   </div>
