@@ -22,7 +22,7 @@ pub table Evening | title: Str      | guests: Int | crowd: Int {
 pub data Guest { person: Person, arrives_at: Int, favorite: Place, standing: Standing = :stranger }
 
 // Everyone who'll come, in order. The same seed gives the same evening.
-pub fn Evening.guest_list(self, seed: Int) -> List<Guest> {
+pub fn Evening.guest_list(self, seed: i128) -> List<Guest> {
   var rng = random.new(seed)
   people = mixed_crowd(edit rng)
   var guests = List<Guest>()
