@@ -99,14 +99,16 @@ pub fn Week.open_stall(self) -> Stall {
 
 pub fn Week.can_buy(self, item: Item) -> Bool { not @gear.has(item) and item.price <= @box }
 
+// The stall has gained this one thing, its price has left the box, and nothing else has changed.
+pub spec fn has_bought(before: Week, after: Week, item: Item) -> Bool {
+  after.box == before.box - item.price
+    and identical(after, Week { ..before, box: after.box, gear: after.gear })
+    and every it: Item { after.gear.has(it) == (before.gear.has(it) or it == item) }
+}
+
 pub fn Week.buy(edit self, item: Item) {
   spec is_sold = not old @gear.has(item) and old @box >= item.price
-  claim if is_sold { @box == old @box - item.price } else { identical(self, old self) }
-  claim every it: Item {
-    @gear.has(it) == (old @gear.has(it) or (is_sold and it == item))
-  }
-
-  claim identical(self, Week { ..old self, box: @box, gear: @gear })
+  claim if is_sold { has_bought(old self, self, item) } else { identical(self, old self) }
 
   if not @can_buy(item) { return }
   @box -= item.price
