@@ -17,6 +17,11 @@
   --font-heading: "Iowan Old Style", "Palatino Linotype", Palatino, Georgia, serif;
 }
 
+/* In a short window, the menu and the shop have two columns. */
+@media (max-height: 30rem) {
+  :root { --menu-width: 38rem; }
+}
+
 /* The look's own parts, such as dialogs, buttons and the table, take the street's colors. */
 :root.dark {
   --background: #26132f;

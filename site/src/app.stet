@@ -6,18 +6,21 @@ import ./panels/goal_strip { GoalStrip }
 import ./panels/help { Help }
 import ./panels/menu { Menu }
 import ./panels/pause { Pause }
+import ./panels/shop { Shop }
 import ./panels/sides { Bills, Goals }
 import ./panels/summary { Summary }
 import ./panels/top_bar { TopBar }
-import ./scene/preview { preview }
+import ./scene/preview { preview, unopened }
 import ./scene/scene { Scene }
 import ./sound
 import ./speaker { Speaker, WebAudio }
+import ./this_week
 
 with Speaker = WebAudio {}
 
-// Nothing is written to the browser's storage but the closing of an evening, and muting.
-claim never uses Storage.set except [game.close_up, sound.toggle]
+// Nothing is written to the browser's storage but the start of a week, the closing of an evening,
+// and muting.
+claim never uses Storage.set except [this_week.start, game.close_up, sound.toggle]
 
 // Every note goes through `sound.play`, which looks at whether the game is muted.
 claim never uses Speaker.start except [sound.play]
@@ -30,14 +33,21 @@ fn key_down(event: KeyEvent) {
 view Page() {
   <main class="street" on.keydown={key_down(event)} on.keyup={controls.key_up(event)}>
     <controls.HoldArea>
-      if game.phase == :menu { <Scene stall={preview()}/> } else { <Scene stall={game.stall}/> }
+      if game.is_at_stall {
+        <Scene stall={game.stall}/>
+      } else if game.phase == :shop and this_week.saved is some(week) {
+        <Scene stall={unopened(week)}/>
+      } else {
+        <Scene stall={preview()}/>
+      }
       if game.phase is :playing | :paused { <GoalStrip stall={game.stall}/> }
     </controls.HoldArea>
     match game.phase {
       :menu => <Menu/>
+      :shop => if this_week.saved is some(week) { <Shop week={week}/> }
       :playing | :paused => {
         <TopBar stall={game.stall}/>
-        <Goals stall={game.stall}/>
+        <Goals stall={game.stall} title={game.title}/>
         <Bills bills={game.stall.circle.bills}/>
       }
       :over => <Summary stall={game.stall}/>

@@ -18,7 +18,10 @@ test "M works while the help is open, and P doesn't" {
 fn open_at(phase: game.Phase) -> BrowserTab {
   tab = open_muted("/?crowd=1")
   tab.set_frame_rate(10)
-  if phase != :menu { tab.click("Open the stall") }
+  if phase != :menu {
+    tab.click(if phase == :shop { "Start a week" } else { "Open the stall" })
+  }
+
   if phase == :paused { tab.click("Pause") }
   if phase == :over { wait(121s) }
   expect tab.is_visible("Play again") == (phase == :over)

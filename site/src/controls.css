@@ -54,7 +54,7 @@
 }
 
 /* The menu is below the scene on a phone, and beside it elsewhere. */
-.hold-area.behind-menu { grid-template: "stage" minmax(0, 1fr) / minmax(0, 1fr); padding: 0.5rem 0 27.5rem; }
+.hold-area.behind-menu { grid-template: "stage" minmax(0, 1fr) / minmax(0, 1fr); padding: 0.5rem 0 33rem; }
 
 @media (min-width: 44rem) {
   .hold-area.behind-menu {

@@ -22,7 +22,7 @@ pub view HoldArea(children: view()) {
   // With a handler for moves, the area hears a release even outside its edges.
   <div
     class="hold-area"
-    class.behind-menu={game.phase == :menu}
+    class.behind-menu={not game.is_at_stall}
     on.pointerdown={if event.button == 0 { game.press(:pointer(event.id), event.time_stamp) }}
     on.pointermove={}
     on.pointerup={game.release(:pointer(event.id), event.time_stamp)}

@@ -3,10 +3,13 @@ import router
 import storage
 import ./rules/evening { Evening }
 import ./rules/records { Records }
+import ./rules/saved_week { Reckoning, is_waiting }
 import ./rules/shell { tap_time }
 import ./rules/stall { Stall }
+import ./rules/week { Week }
+import ./this_week
 
-pub type Phase = menu | playing | paused | over
+pub type Phase = menu | shop | playing | paused | over
 
 // What is holding the shell. Only the same key or finger can let it go.
 pub type Grip = key(Text) | pointer(Int)
@@ -24,16 +27,56 @@ var grip: Grip? = none
 var gripped_at = 0.0
 var playing_since = 0
 
+// The week as it stood when this evening began. A single evening has none.
+pub var week: Week? = none
+
+// What the last evening did to its week's box, if it counted.
+pub var reckoning: Reckoning? = none
+
+pub live title = Text(@week?.day().title else @stall.evening.title)
+pub live is_at_stall = @phase is not :menu | :shop
+
 pub live records = storage.slot("records", Records {})
 
 pub fn choose(choice: Evening) { @evening = choice }
 
 pub fn show_menu() { @phase = :menu }
 
+pub fn show_shop() { @phase = :shop }
+
+// Another tab may end the week while this one is in its shop.
+task leave_empty_shop {
+  run while @phase == :shop and this_week.saved is none
+
+  show_menu()
+}
+
+// An address such as "?crowd=7" always brings the same people at the same times.
+fn crowd_number() -> Int { router.query("crowd")?.to_int() else Random.below(1_000_000) }
+
 pub fn start() {
-  // An address such as "?crowd=7" always brings the same people at the same times.
-  seed = router.query("crowd")?.to_int() else Random.below(1_000_000)
-  @stall = Stall(@evening, @evening.guest_list(seed))
+  open(Stall(@evening, @evening.guest_list(crowd_number())), none)
+}
+
+// Returns false if there's a saved week, other than the one whose id is `replacing`.
+pub fn start_week(replacing: Text?) -> Bool {
+  has_started = this_week.start(crowd_number(), replacing)
+  if has_started { show_shop() }
+  has_started
+}
+
+pub fn start_evening_of(chosen: Week) { open(chosen.open_stall(), chosen) }
+
+// An evening of a week comes again, with anything that another tab has bought for it meanwhile.
+pub fn restart() {
+  opened = @week else return start()
+  start_evening_of(if this_week.saved is some(it) and is_waiting(it, opened) { it } else { opened })
+}
+
+fn open(take opened: Stall, take part_of: Week?) {
+  @stall = opened
+  @week = part_of
+  @reckoning = none
   @grip = none
   play()
 }
@@ -109,11 +152,17 @@ task run_clock {
     @stall.advance_to(whole_ms(time))
   }
 
-  close_up()
-}
-
-fn close_up() {
-  played = @stall
-  @records.change(it => it.add_played(played))
+  @reckoning = close_up(@stall, @week)
   @phase = :over
 }
+
+fn close_up(played: Stall, part_of: Week?) -> Reckoning? {
+  // A week never changes the single evenings' records, and they never change a week.
+  claim if part_of is none { this_week.close never called } else { add_record never called }
+
+  if part_of is some(opened) { return this_week.close(opened, played) }
+  add_record(played)
+  none
+}
+
+fn add_record(played: Stall) { @records.change(it => it.add_played(played)) }

@@ -41,15 +41,11 @@ fieldset { display: grid; gap: 0.35rem; margin: 0; padding: 0; border: 0; }
 .choice strong { grid-area: 1 / 2; }
 .choice small { grid-area: 2 / 2 / 3 / 4; color: var(--muted-foreground); }
 
-.targets { font-size: 0.85rem; line-height: 1.35; text-align: center; }
-.targets ul { display: flex; flex-wrap: wrap; justify-content: center; gap: 0 0.7rem; margin: 0; padding: 0; list-style: none; }
-.targets li { display: flex; align-items: center; gap: 0.2rem; margin: 0; font-weight: 700; }
-.targets :global(svg) { color: var(--marigold); }
-.targets p { color: var(--muted-foreground); }
-
 .actions { display: flex; gap: 0.5rem; }
 .actions button { min-height: 2.9rem; }
 .actions .primary { flex: 1; font-size: 1.05rem; font-weight: 700; }
+
+.menu > :global(.week-offer) { padding-top: 0.5rem; border: solid #56406b; border-width: 1px 0 0; }
 
 @media (min-width: 44rem) {
   .menu {
@@ -62,16 +58,26 @@ fieldset { display: grid; gap: 0.35rem; margin: 0; padding: 0; border: 0; }
 }
 
 @media (min-width: 44rem) and (min-height: 42rem) {
+  .catch { display: block; font-size: 0.95rem; }
+}
+
+@media (min-width: 44rem) and (min-height: 49rem) {
   .menu { gap: 1rem; padding: 1.8rem; }
   h1 { font-size: 2.2rem; }
   h1 em { display: block; font-size: 3.9rem; }
   hgroup p { margin-top: 0.6rem; font-size: 1rem; }
-  .catch { display: block; font-size: 0.95rem; }
   .choice { padding-block: 0.5rem; }
 }
 
-/* This keeps the whole menu in view on a phone that's held sideways. */
-@media (max-height: 30rem) {
+/* These keep the whole menu in view in a short window, such as a phone that's held sideways. */
+@media (max-height: 35rem) {
   .menu { gap: 0.35rem; padding-block: 0.5rem; }
   hgroup p { display: none; }
+}
+
+@media (min-width: 35rem) and (max-height: 30rem) {
+  .menu { grid-template-columns: minmax(0, 1fr) 13.5rem; column-gap: 1rem; }
+  .menu > :global(*) { grid-column: 1; }
+  .menu > hgroup, .menu > .basics { grid-column: 1 / -1; }
+  .menu > :global(.week-offer) { grid-area: 3 / 2 / 6; padding: 0 0 0 1rem; border-width: 0 0 0 1px; }
 }

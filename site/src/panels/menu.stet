@@ -1,11 +1,11 @@
-// The first screen: what the game is, and which evening to play.
-import icons { Icon }
+// The first screen: what the game is, and which evening or week to play.
 import ../commands
 import ../game
 import ../rules/evening { Evening }
-import ../rules/goals { targets }
 import ../sound
 import ./stars { Stars }
+import ./targets { Targets }
+import ./week_offer { WeekOffer }
 import ./words { rupees }
 
 fn open_stall() {
@@ -32,11 +32,16 @@ pub view Menu() {
       <legend class="sr-only">"Evening"</legend>
       for evening in Evening.all { <Choice evening={evening}/> }
     </fieldset>
-    <Targets evening={game.evening}/>
+    <Targets
+      evening={game.evening}
+      title={game.evening.title}
+      note="Your record is the most stars in one play."
+    />
     <div class="actions">
       <button class="primary" autofocus on.click={open_stall()}>"Open the stall"</button>
       <button on.click={commands.run(:help)}>"How to play"</button>
     </div>
+    <WeekOffer/>
   </section>
 }
 
@@ -61,17 +66,4 @@ view Choice(evening: Evening) {
       }
     </small>
   </label>
-}
-
-view Targets(evening: Evening) {
-  live target = targets(evening)
-
-  <div class="targets">
-    <ul aria-label="Targets for {evening.title}">
-      <li><Icon name={icons.star}/>"Take {rupees(@target.takings)}"</li>
-      <li><Icon name={icons.star}/>"Round of {@target.round}"</li>
-      <li><Icon name={icons.star}/>"{@target.seconds} more plates"</li>
-    </ul>
-    <p>"Your record is the most stars in one play."</p>
-  </div>
 }

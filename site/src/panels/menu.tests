@@ -1,5 +1,7 @@
 import test_tabs { css, open_blank_tab, open_tab, role, wait }
 import ../playing { open_muted }
+import ../rules/week { week_after }
+import ../weeks { open_with }
 
 with test_tabs
 
@@ -68,4 +70,19 @@ test "records that can't be read don't stop the game" {
   tab.visit("/")
   tab.click("Open the stall")
   expect tab.is_visible("Takings")
+}
+
+test "the whole menu is in view with a week to carry on, and a best week" {
+  set_time_limit(120s)
+  tab = open_with(week_after([712]))
+  tab.store(:local, "best_week", "1720")
+  for (width, height) in [
+    (360, 640), (640, 360), (704, 360), (800, 481), (800, 561), (1280, 672), (1280, 784),
+  ] {
+    tab.resize(width, height)
+    expect not tab.overflows_horizontally(css(".menu, .week-offer"))
+    for box in tab.bounding_boxes(css("h1, .actions, .week-offer")) {
+      expect 0.0 <= box.y <= F64(height) - box.height
+    }
+  }
 }

@@ -19,7 +19,7 @@ pub view Pause() {
     <div class="actions">
       <button class="primary" autofocus on.click={game.resume()}>"Carry on"</button>
       <button on.click={commands.run(:help)}>"How to play"</button>
-      <button on.click={game.start()}>"Start the evening again"</button>
+      <button on.click={game.restart()}>"Start the evening again"</button>
       <button on.click={game.show_menu()}>"Give up for tonight"</button>
     </div>
   </dialog.Dialog>

@@ -7,11 +7,11 @@ import ./words { farewell_text, goal_text, rupees }
 
 const bills_shown = 5
 
-pub view Goals(stall: Stall) {
+pub view Goals(stall: Stall, title: Str) {
   live score = Score.of(stall)
 
   <aside class="side-panel goals" aria-label="Goals">
-    <h2>{stall.evening.title}</h2>
+    <h2>{title}</h2>
     <ul>
       for goal in Goal.all {
         <li class.met={@score.meets(goal, stall.evening)}>

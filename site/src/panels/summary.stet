@@ -32,7 +32,7 @@ pub view Summary(stall: Stall) {
   <section class="summary">
     <div class="result">
       <header>
-        <p>{stall.evening.title}</p>
+        <p>{game.title}</p>
 
         // The focus comes here and not to a button, in case the player is still pressing Space.
         <h1 tabindex="-1" autofocus>{verdict(@stars)}</h1>

@@ -1,12 +1,14 @@
-// The moment that's shown behind the menu. It's played out by the real rules.
+// What's shown behind the menu and the shop.
 import ../rules/evening { Guest }
 import ../rules/people { Person }
 import ../rules/stall { Stall }
+import ../rules/week { Week }
 
-const regulars = [Person.meena, :bheem, :zoya, :pinky, :imran, :gurdeep]
+const eaters = [Person.meena, :bheem, :zoya, :pinky, :imran, :gurdeep]
 
+// This moment is played out by the real rules.
 pub fn preview() -> Stall {
-  guests = regulars.map(person => Guest { person, arrives_at: 0, favorite: 0 })
+  guests = eaters.map(person => Guest { person, arrives_at: 0, favorite: 0 })
   var stall = Stall(:diwali, guests)
   for turn in 0..14 {
     stall.advance_to(stall.now + 60)
@@ -22,6 +24,9 @@ pub fn preview() -> Stall {
   stall.advance_to(stall.now + 860)
   stall
 }
+
+// The stall behind the shop, before anybody has come.
+pub fn unopened(week: Week) -> Stall { Stall(week.day().like, [], gear: week.gear) }
 
 test "the circle is full, and its round is unbroken" {
   stall = preview()

@@ -1,0 +1,36 @@
+.shop {
+  position: absolute;
+  inset: auto 0 0;
+  display: grid;
+  grid-template-columns: minmax(0, 1fr);
+  gap: 0.7rem;
+  max-height: 100%;
+  overflow: auto;
+  padding: 1rem;
+  border-radius: 1.4rem 1.4rem 0 0;
+  background: var(--background);
+}
+
+hgroup, p, h1 { margin: 0; }
+hgroup p { color: var(--muted-foreground); font-size: 0.85rem; overflow-wrap: anywhere; }
+h1 { font-size: 1.7rem; font-weight: 700; line-height: 1.1; outline: none; }
+
+.tonight { display: flex; align-items: end; justify-content: space-between; gap: 0.5rem; }
+.money { display: flex; flex: none; gap: 0.9rem; margin: 0; text-align: right; }
+.money dt { color: var(--muted-foreground); font-size: 0.85rem; font-weight: 400; }
+.money dd { margin: 0; font-size: 1.35rem; font-weight: 700; line-height: 1.35; }
+.box { color: var(--marigold); }
+
+.actions { display: flex; gap: 0.5rem; }
+.actions button { min-height: 2.9rem; }
+.actions .primary { flex: 1; font-size: 1.05rem; font-weight: 700; }
+
+@media (min-width: 44rem) {
+  .shop {
+    inset: 50% auto auto var(--menu-inset);
+    width: var(--menu-width);
+    padding: 1.5rem;
+    border-radius: 1.4rem;
+    translate: 0 -50%;
+  }
+}

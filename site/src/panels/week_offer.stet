@@ -1,0 +1,64 @@
+// The menu's offer of a week, to start or to carry on.
+import widgets/dialog
+import ../commands
+import ../game
+import ../rules/week { Week }
+import ../this_week
+import ./words { rupees }
+
+pub view WeekOffer() {
+  var is_asking = false
+
+  fn start(replacing: Text?) { @is_asking = not game.start_week(replacing) }
+
+  // Another tab may end the week that's being asked about.
+  task drop_question {
+    run while @is_asking and this_week.saved is none
+
+    @is_asking = false
+  }
+
+  <section class="week-offer">
+    <h2>"A week at the stall"</h2>
+    <small>
+      if this_week.best is some(best) {
+        "Best week {rupees(best)}"
+      } else {
+        "Rent, a shop and regulars"
+      }
+    </small>
+    <div class="buttons">
+      if this_week.saved is some(week) {
+        <button class="carry-on" on.click={game.show_shop()}>
+          "Carry on with {week.day().title}"
+        </button>
+      }
+      <button on.click={start(none)}>
+        if this_week.saved is none { "Start a week" } else { "New week" }
+      </button>
+    </div>
+  </section>
+  if @is_asking and not commands.shows_help and this_week.saved is some(week) {
+    <Question week={week} on.answer={if value { start(week.id) } else { @is_asking = false }}/>
+  }
+}
+
+// This isn't `dialog.confirm`, whose dialog wouldn't pass on the shortcuts.
+view Question(week: Week, on.answer: Bool) {
+  <dialog.AlertDialog
+    class="question"
+    aria-label="Replace your week?"
+    on.close={on.answer(false)}
+    on.keydown={commands.key_down(event)}
+  >
+    <h2>"Replace your week?"</h2>
+    <p>
+      "Week {week.number} is waiting for {week.day().title}, with {rupees(week.box)} in the box. "
+      "A new week would take its place."
+    </p>
+    <div class="buttons">
+      <button class="primary" autofocus on.click={on.answer(false)}>"Keep it"</button>
+      <button on.click={on.answer(true)}>"Replace it"</button>
+    </div>
+  </dialog.AlertDialog>
+}

@@ -1,0 +1,26 @@
+// The week that the browser keeps, and the best that a week has done.
+import page
+import storage
+import ./rules/saved_week { Reckoning }
+import ./rules/stall { Stall }
+import ./rules/week { Week }
+
+// These are kept apart, so that a damaged week costs no record.
+live week_slot = storage.slot<Week?>("week", none)
+live best_slot = storage.slot<Int?>("best_week", none)
+
+pub live saved = @week_slot.value
+pub live best = @best_slot.value
+
+// Returns false if there's a saved week, other than the one whose id is `replacing`.
+pub fn start(number: Int, replacing: Text?) -> Bool {
+  id = page.uuid()
+  @week_slot.change(it => saved_week.start(edit it, id, number, replacing))
+}
+
+// Returns none if the saved week is no longer waiting for this evening.
+pub fn close(opened: Week, played: Stall) -> Reckoning? {
+  sum = try @week_slot.change(it => saved_week.close(edit it, opened, played))
+  if sum.outcome == :finished { @best_slot.change(it => it = saved_week.best_after(it, sum)) }
+  sum
+}
