@@ -1,12 +1,16 @@
 // The week that the browser keeps, and the best that a week has done.
+import json
 import page
 import storage
 import ./rules/saved_week { Reckoning }
 import ./rules/stall { Stall }
 import ./rules/week { Week }
 
+// A damaged save reads as no week. Left to itself, the slot would go on with the last that it read.
+fn week_in(text: Str) -> Week?? { some(json.try_decode<Week?>(text) else none) }
+
 // These are kept apart, so that a damaged week costs no record.
-live week_slot = storage.slot<Week?>("week", none)
+live week_slot = storage.slot<Week?>("week", none, from_text: week_in)
 live best_slot = storage.slot<Int?>("best_week", none)
 
 pub live saved = @week_slot.value

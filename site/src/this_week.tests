@@ -102,6 +102,7 @@ test "a damaged save means no week, and costs no record" {
   tab.store(:local, "records", `{"by_evening":{"friday":{"stars":2,"takings":1020,"round":31}}}`)
   tab.store(:local, "best_week", "720")
   tab.store(:local, "week", damaged)
+  expect week_buttons(tab) == ["Start a week"]
   tab.reload()
   expect week_buttons(tab) == ["Start a week"]
   tab.click("Start a week")

@@ -32,6 +32,7 @@ h1 { margin: 0.4rem 0 0.6rem; font-size: 1.9rem; font-weight: 700; outline: none
 .lesson { margin: 0; padding: 0.6rem 0.8rem; border-radius: var(--radius); background: var(--muted); font-size: 0.92rem; }
 .actions { display: grid; grid-template-columns: 1fr 1fr; gap: 0.5rem; }
 .actions button { min-height: 2.75rem; }
+.actions :only-child { grid-column: 1 / -1; }
 
 /* Here the bills are in a table, and no longer on cards. */
 @media (width > 48rem) {

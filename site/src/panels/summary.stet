@@ -6,7 +6,10 @@ import ../rules/evening { Evening }
 import ../rules/goals { Goal, Score }
 import ../rules/happening { Mishap }
 import ../rules/review { commonest_mishap, mishap_count }
+import ../rules/saved_week { Outcome }
 import ../rules/stall { Stall }
+import ../this_week
+import ./cash_box { CashBox }
 import ./ledger { Ledger }
 import ./round_chart { RoundChart }
 import ./stars { Stars }
@@ -19,6 +22,14 @@ table verdict(stars: Int) -> Str {
   else => "The best stall in town"
 }
 
+// In a week, this is bigger news than the stars.
+table news(outcome: Outcome?) -> Str? {
+  none            => "This one didn't count"
+  some(:lost(_))  => "The week is lost"
+  some(:finished) => "The week is finished"
+  some(:goes_on)  => none
+}
+
 table lesson(mishap: Mishap, count: Int) -> Text {
   :soggy      | _ => "{count.with_noun("shell", "shells")} went soggy. Skip people who are still chewing, or give them less."
   :burst      | _ => "{count.with_noun("shell", "shells")} burst in your hand. Let go as soon as one starts to shake."
@@ -28,6 +39,7 @@ table lesson(mishap: Mishap, count: Int) -> Text {
 
 pub view Summary(stall: Stall) {
   live stars = Score.of(stall).stars(stall.evening)
+  live week_news = if game.week is none { none } else { news(game.reckoning?.outcome) }
 
   <section class="summary">
     <div class="result">
@@ -35,10 +47,11 @@ pub view Summary(stall: Stall) {
         <p>{game.title}</p>
 
         // The focus comes here and not to a button, in case the player is still pressing Space.
-        <h1 tabindex="-1" autofocus>{verdict(@stars)}</h1>
+        <h1 tabindex="-1" autofocus>{@week_news else verdict(@stars)}</h1>
         <Stars count={@stars}/>
       </header>
       <Takings stall={stall}/>
+      if game.week is not none { <CashBox reckoning={game.reckoning}/> }
       <GoalList score={Score.of(stall)} evening={stall.evening}/>
       if stall.round.longest > 0 { <RoundChart stall={stall}/> }
       <p class="lesson">
@@ -48,13 +61,24 @@ pub view Summary(stall: Stall) {
           "One unbroken round, from the first shell to the last. Shabash!"
         }
       </p>
-      <div class="actions">
-        <button class="primary" on.click={game.start()}>"Play again"</button>
-        <button on.click={game.show_menu()}>"Choose an evening"</button>
-      </div>
+      <Actions/>
     </div>
     <Ledger bills={stall.circle.bills}/>
   </section>
+}
+
+view Actions() {
+  <div class="actions">
+    if game.week is none {
+      <button class="primary" on.click={game.start()}>"Play again"</button>
+      <button on.click={game.show_menu()}>"Choose an evening"</button>
+    } else if this_week.saved is some(week) {
+      <button class="primary" on.click={game.show_shop()}>"On to {week.day().title}"</button>
+      <button on.click={game.show_menu()}>"Menu"</button>
+    } else {
+      <button class="primary" on.click={game.show_menu()}>"Back to the menu"</button>
+    }
+  </div>
 }
 
 view Takings(stall: Stall) {
