@@ -2,6 +2,7 @@
 import json
 import page
 import storage
+import ./rules/gear { Item }
 import ./rules/saved_week { Reckoning }
 import ./rules/stall { Stall }
 import ./rules/week { Week }
@@ -21,6 +22,8 @@ pub fn start(number: Int, replacing: Text?) -> Bool {
   id = page.uuid()
   @week_slot.change(it => saved_week.start(edit it, id, number, replacing))
 }
+
+pub fn buy(shown: Week, item: Item) { @week_slot.change(it => saved_week.buy(edit it, shown, item)) }
 
 // Returns none if the saved week is no longer waiting for this evening.
 pub fn close(opened: Week, played: Stall) -> Reckoning? {

@@ -9,7 +9,7 @@ import ../rules/people { Kind, Person }
 import ../rules/round { step, top_rate }
 import ../rules/shell { swallow_time }
 import ../scene/figure { Figure }
-import ./words { rupees }
+import ./words { rupees, seconds }
 
 table model_for(kind: Kind) -> (Str, Person) {
   :child       => ("Children", :pinky)
@@ -19,8 +19,6 @@ table model_for(kind: Kind) -> (Str, Person) {
   :grandfather => ("Grandfathers", :gurdeep)
   :wrestler    => ("Wrestlers", :bheem)
 }
-
-fn seconds(time: Int) -> Text { "{(F64(time) / 1000.0).to_fixed(1)} s" }
 
 pub view Help(on.close) {
   <dialog.Dialog

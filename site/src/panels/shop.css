@@ -21,6 +21,26 @@ h1 { font-size: 1.7rem; font-weight: 700; line-height: 1.1; outline: none; }
 .money dd { margin: 0; font-size: 1.35rem; font-weight: 700; line-height: 1.35; }
 .box { color: var(--marigold); }
 
+.wares { display: grid; gap: 0.35rem; margin: 0; padding: 0; list-style: none; }
+
+.wares li {
+  display: grid;
+  grid-template-columns: minmax(0, 1fr) 6rem;
+  align-items: center;
+  gap: 0 0.5rem;
+  margin: 0;
+  padding: 0.2rem 0.25rem 0.2rem 0.8rem;
+  border: 2px solid var(--border);
+  border-radius: var(--radius);
+  line-height: 1.3;
+}
+
+.wares small { grid-row: 2; color: var(--muted-foreground); }
+.wares button { grid-area: 1 / 2 / 3; min-height: 2.75rem; padding-inline: 0; font-weight: 700; }
+.wares [aria-disabled=false] { background: var(--mint); color: var(--ink); }
+.wares .bought { border-color: var(--mint); }
+.bought button { background: none; color: var(--mint); opacity: 1; }
+
 .actions { display: flex; gap: 0.5rem; }
 .actions button { min-height: 2.9rem; }
 .actions .primary { flex: 1; font-size: 1.05rem; font-weight: 700; }

@@ -1,10 +1,12 @@
 // The screen before each evening of a week.
 import ../commands
 import ../game
+import ../rules/gear { Item }
 import ../rules/week { Day, Week, star_money }
 import ../sound
+import ../this_week
 import ./targets { Targets }
-import ./words { rupees }
+import ./words { benefit_text, rupees }
 
 fn open_stall(week: Week) {
   sound.wake()
@@ -30,10 +32,33 @@ pub view Shop(week: Week) {
       title={@day.title}
       note="Each star puts {rupees(star_money)} in the box."
     />
+    <ul class="wares" aria-label="The shop">
+      for item in Item.all { <Ware item={item} week={week}/> }
+    </ul>
     <div class="actions">
       <button class="primary" on.click={open_stall(week)}>"Open the stall"</button>
       <button on.click={commands.run(:help)}>"How to play"</button>
       <button on.click={game.show_menu()}>"Menu"</button>
     </div>
   </section>
+}
+
+view Ware(item: Item, week: Week) {
+  live is_bought = week.gear.has(item)
+
+  <li class.bought={@is_bought}>
+    <strong>{item.title}</strong>
+    <small>{benefit_text(item)}</small>
+
+    // A button that was really disabled would drop the focus as soon as it had been pressed.
+    <button
+      aria-label={
+        if @is_bought { "{item.title}, bought" } else { "Buy {item.title}, {rupees(item.price)}" }
+      }
+      aria-disabled={not week.can_buy(item)}
+      on.click={this_week.buy(week, item)}
+    >
+      if @is_bought { "Bought" } else { "Buy {rupees(item.price)}" }
+    </button>
+  </li>
 }

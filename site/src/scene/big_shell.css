@@ -14,6 +14,11 @@
 .pani { fill: #6fbe4a; }
 .ladle { transition: rotate 0.12s; }
 .ladle.tipped { rotate: -32deg; }
+.ladle.big { scale: 1.4; }
+.big .cup { fill: #f2c14e; stroke: #8a5a14; }
+.big .handle { stroke: #f2c14e; }
+.stream.wide { stroke-width: 14; }
+.thick .crust { fill: #d98a26; stroke: #b86d1a; stroke-width: 11; }
 .straining { animation: strain 0.09s linear infinite alternate; }
 
 .percent {

@@ -1,4 +1,5 @@
 // The shell in the vendor's hand, drawn large and cut open so that its filling shows.
+import ../rules/gear { Gear }
 import ../rules/shell { Fill, Shell }
 import ./layout { shell_spot }
 
@@ -8,13 +9,13 @@ const crust = "M-36 -66 A75 75 0 1 0 36 -66 L27 -57 L17 -66 L6 -56 L-6 -65 L-16 
 fn level(fill: Fill) -> F64 { F64(6200 - 116 * fill) / 100.0 }
 
 // `standard` is how full the next person likes it, if there is a next person.
-pub view BigShell(shell: Shell?, now: Int, standard: Fill?) {
+pub view BigShell(shell: Shell?, now: Int, standard: Fill?, gear: Gear) {
   live fill = shell?.fill else 0
   live sogginess = shell?.sogginess(now) else 0
 
   <g transform="translate({shell_spot.x} {shell_spot.y})">
     <clipPath id="shell-inside"><circle r="63"/></clipPath>
-    <g class="big-shell" class.straining={@fill == 100}>
+    <g class="big-shell" class.thick={gear.has_thick_shells} class.straining={@fill == 100}>
       <path class="crust" d={crust}/>
       <g clip-path="url(#shell-inside)">
         <rect class="hollow" x="-63" y="-54" width="126" height="120"/>
@@ -29,7 +30,7 @@ pub view BigShell(shell: Shell?, now: Int, standard: Fill?) {
       }
       if shell is not none { <text class="percent" y="44">"{@fill}%"</text> }
     </g>
-    <Ladle is_pouring={shell is not none and @fill < 100} reach={level(@fill)}/>
+    <Ladle is_pouring={shell is not none and @fill < 100} reach={level(@fill)} is_big={gear.has_ladle}/>
   </g>
 }
 
@@ -52,10 +53,10 @@ view Water(fill: Fill) {
   </g>
 }
 
-view Ladle(is_pouring: Bool, reach: F64) {
-  if is_pouring { <path class="stream" d="M6 -104 Q0 -92 0 -70 V{reach}"/> }
+view Ladle(is_pouring: Bool, reach: F64, is_big: Bool) {
+  if is_pouring { <path class="stream" class.wide={is_big} d="M6 -104 Q0 -92 0 -70 V{reach}"/> }
   <g transform="translate(30 -112)">
-    <g class="ladle" class.tipped={is_pouring}>
+    <g class="ladle" class.big={is_big} class.tipped={is_pouring}>
       <path class="handle" d="M22 -6 L46 -30"/>
       <path class="cup" d="M-25 -6 H25 A25 25 0 0 1 -25 -6 Z"/>
       <ellipse class="pani" cy="-6" rx="23" ry="5"/>

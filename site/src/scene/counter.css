@@ -13,3 +13,10 @@
 .puri { fill: var(--crust); stroke: #9a5a18; stroke-width: 2; }
 .glint { fill: none; stroke: #ffe7ad; stroke-width: 2.5; stroke-linecap: round; }
 .basket { fill: #8a5a2b; stroke: #5e3a17; stroke-width: 2; }
+.thick .puri { fill: #d98a26; stroke: #6b3a14; stroke-width: 5; }
+.label { fill: #ffe9a8; font-size: 17px; font-weight: 800; text-anchor: middle; }
+.aerial { stroke: #dfe4ee; stroke-width: 3; stroke-linecap: round; }
+.case { fill: #2aa8b8; stroke: #12454f; stroke-width: 3; }
+.speaker { fill: var(--cream); }
+.grille { stroke: #12454f; stroke-width: 3; stroke-linecap: round; }
+.knobs { stroke: var(--cream); stroke-width: 10; stroke-linecap: round; }

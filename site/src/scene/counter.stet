@@ -1,7 +1,8 @@
 // The stall itself: a round stand in red cloth, with a pot of pani and a heap of shells.
 import ../rules/bill { shell_price }
+import ../rules/gear { Gear }
 
-pub view Counter() {
+pub view Counter(gear: Gear) {
   <g transform="translate(400 500)">
     <ellipse class="shadow" cy="132" rx="130" ry="32"/>
     <path
@@ -18,7 +19,8 @@ pub view Counter() {
     <ellipse class="tray" cy="12" rx="72" ry="22"/>
     <path class="marigolds" d="M-196 2 A196 62 0 0 0 196 2"/>
     <Pot/>
-    <Heap/>
+    <Heap is_thick={gear.has_thick_shells}/>
+    if gear.has_radio { <Radio/> }
   </g>
 }
 
@@ -32,8 +34,8 @@ view Pot() {
   </g>
 }
 
-view Heap() {
-  <g transform="translate(134 -6)">
+view Heap(is_thick: Bool) {
+  <g class.thick={is_thick} transform="translate(134 -6)">
     for row in 0..4 {
       for index in 0..4 - row {
         <g transform="translate({index * 24 + row * 12 - 36} {-row * 19})">
@@ -43,5 +45,16 @@ view Heap() {
       }
     }
     <path class="basket" d="M-54 2 Q0 16 54 2 L44 22 Q0 34 -44 22 Z"/>
+    if is_thick { <text class="label" y="25">"THICK"</text> }
+  </g>
+}
+
+view Radio() {
+  <g class="radio" transform="translate(-116 16) rotate(6)">
+    <path class="aerial" d="M-28 -22 L-62 -52"/>
+    <rect class="case" x="-38" y="-23" width="76" height="46" rx="9"/>
+    <circle class="speaker" cx="-15" r="15"/>
+    <path class="grille" d="M-25 -7 h20 M-28 0 h26 M-25 7 h20 M8 -10 h22"/>
+    <path class="knobs" d="M12 9 h.1 M26 9 h.1"/>
   </g>
 }

@@ -20,7 +20,7 @@ pub view Scene(stall: Stall) {
       <Street minutes={stall.now / 1000}/>
       <Decorations evening={stall.evening}/>
       <Line length={stall.line_length()}/>
-      <Counter/>
+      <Counter gear={stall.gear}/>
     </svg>
     <svg class="action" viewBox="0 0 800 840" role="group" aria-label="The stall">
       if stall.evening == :diwali { <Fireworks/> }
@@ -37,7 +37,7 @@ pub view Scene(stall: Stall) {
           />
         }
       }
-      <BigShell shell={stall.in_hand()} now={stall.now} standard={@taker?.standard()}/>
+      <BigShell shell={stall.in_hand()} now={stall.now} standard={@taker?.standard()} gear={stall.gear}/>
       <Reactions stall={stall}/>
     </svg>
   </div>
