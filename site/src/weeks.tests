@@ -1,7 +1,16 @@
 // Helpers for the page tests of a week.
 import json
 import test_tabs { BrowserTab, css, open_blank_tab, wait }
-import ./rules/week { Week }
+import ./rules/people { Person }
+import ./rules/plate { Farewell }
+import ./rules/week { Week, bill_for, go_on, week_after }
+
+// Wednesday of week 1, with ₹700 in the box, after these people left on Tuesday.
+pub fn wednesday_after(leavers: [(Person, Farewell)]) -> Week {
+  var week = week_after([])
+  go_on(edit week, 1000, leavers.map(((person, farewell)) => bill_for(person, farewell)))
+  week
+}
 
 // The menu, in a browser that has saved this week.
 pub fn open_with(week: Week, address: Str = "/") -> BrowserTab {
@@ -29,6 +38,9 @@ pub fn open_evening(week: Week) -> BrowserTab {
 
 // The evening, the box and the rent.
 pub fn tonight(tab: BrowserTab) -> List<Text> { tab.texts(css(".shop h1, .money dd")) }
+
+// The regulars, and then the doubters.
+pub fn remembered(tab: BrowserTab) -> List<Text> { tab.texts(css(".people dd")) }
 
 pub fn week_buttons(tab: BrowserTab) -> List<Text> { tab.texts(css(".week-offer button")) }
 

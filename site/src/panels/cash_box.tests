@@ -2,7 +2,7 @@ import json
 import test_tabs { BrowserTab, css, open_tab, wait }
 import ../playing { hold, numbers, open_muted, take_advised_turn }
 import ../rules/week { week_after }
-import ../weeks { carry_on, open_evening, tonight, wait_for_summary, week_buttons }
+import ../weeks { carry_on, open_evening, remembered, tonight, wait_for_summary, week_buttons }
 
 with test_tabs
 
@@ -57,7 +57,10 @@ test "a good Tuesday puts its takings and its stars in the box, and leads on to 
   expect sum(tab) == ["₹0", "+₹{takings}", "+₹150", "−₹300", left]
   expect tab.texts(css(".summary header p, h1")) == ["Tuesday", "The best stall in town"]
   expect buttons(tab) == ["On to Wednesday", "Menu"]
+  regulars = tab.texts(css("tbody tr")).filter(row => row.ends_with("full") or row.ends_with("end"))
   tab.click("On to Wednesday")
+  expect regulars.size > 5
+  expect remembered(tab)[0] == regulars.map(row => row.cut(' ').0).sorted().join(", ")
   expect tonight(tab) == ["Wednesday", left, "₹450"]
   tab.reload()
   carry_on(tab)

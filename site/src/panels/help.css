@@ -3,6 +3,7 @@ header { display: flex; justify-content: space-between; align-items: center; }
 h2 { margin: 0; font-size: 1.6rem; }
 ul { display: grid; gap: 0.5rem; padding: 0; list-style: none; }
 li { margin: 0; }
+.ware { margin-left: 1.2rem; }
 .green { color: var(--mint); }
 .amber { color: var(--marigold); }
 .pink { color: #ff8fb5; }

@@ -5,11 +5,15 @@ import widgets/shortcuts
 import ../commands
 import ../controls
 import ../rules/bill { shell_price }
-import ../rules/people { Kind, Person }
+import ../rules/gear { Item }
+import ../rules/people { Kind, Person, doubter_margin }
+import ../rules/plate { regular_tip }
 import ../rules/round { step, top_rate }
 import ../rules/shell { swallow_time }
+import ../rules/week { Day, star_money }
+import ../scene/badge { BadgeIcon }
 import ../scene/figure { Figure }
-import ./words { rupees, seconds }
+import ./words { benefit_text, rupees, seconds }
 
 table model_for(kind: Kind) -> (Str, Person) {
   :child       => ("Children", :pinky)
@@ -41,6 +45,8 @@ pub view Help(on.close) {
     <ul class="cast">
       for kind in Kind.all { <Profile kind={kind}/> }
     </ul>
+    <h3>"A week at the stall"</h3>
+    <WeekRules/>
     <h3>"Keys"</h3>
     <shortcuts.Sheet commands={commands.all}/>
   </dialog.Dialog>
@@ -72,6 +78,38 @@ view Rules() {
     </li>
     <li>
       <b>"The bill"</b> " is {rupees(shell_price)} for each shell eaten. Soggy ones are free."
+    </li>
+  </ul>
+}
+
+view WeekRules() {
+  live rents = Day.all.map(day => "{day.title} {rupees(day.rent)}").join(", ")
+
+  <ul class="week-rules">
+    <li>
+      <b>"The cash box"</b>
+      " starts empty. As each evening closes, its takings go in, with {rupees(star_money)} for each star, and"
+      " the rent comes out. If the box can't cover it, the week is lost. Pay Diwali's to finish."
+    </li>
+    <li><b>"The rents"</b> " are {@rents}."</li>
+    <li><b>"The shop"</b> " opens before each evening. What you buy lasts the week."</li>
+    for item in Item.all {
+      <li class="ware"><b>"{item.title}, {rupees(item.price)}."</b> " {benefit_text(item)}."</li>
+    }
+    <li>
+      <b><BadgeIcon standing={:regular}/>"A regular"</b>
+      " last left happily full, or stayed to the end. They have room for one more plate, and add"
+      " {rupees(regular_tip)} to the tip for each one that pleases them."
+    </li>
+    <li>
+      <b><BadgeIcon standing={:doubter}/>"A doubter"</b>
+      " last left unimpressed, or walked off. Their plates need a mark {doubter_margin} higher, so their"
+      " dotted line is higher too."
+    </li>
+    <li>
+      <b>"Your week is saved"</b>
+      " as it starts, at each purchase and as each evening closes. An evening that you don't finish"
+      " counts for nothing, and comes again with the same crowd."
     </li>
   </ul>
 }

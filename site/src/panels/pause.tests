@@ -237,3 +237,21 @@ test "a key that was already down presses nothing in a dialog, and a fresh one d
   tab.press(key)
   expect tab.texts(css("dialog h2")) != [heading]
 }
+
+test "the help explains the week, with its figures" {
+  tab = open_tab("/")
+  tab.click("How to play")
+  expect tab.texts(css(".week-rules .ware")) == [
+    "Big ladle, ₹300. A shell fills in 0.9 s.",
+    "Radio, ₹150. Everyone waits 1.5 s longer.",
+    "Thick shells, ₹100. Shells stay crisp 0.5 s longer.",
+  ]
+  for words in [
+    "₹50 for each star",
+    "Tuesday ₹300, Wednesday ₹450, Thursday ₹600, Friday ₹750, Diwali ₹900",
+    "add ₹5 to the tip",
+    "a mark 10 higher",
+  ] {
+    expect tab.has_text(css(".week-rules"), words)
+  }
+}

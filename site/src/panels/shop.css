@@ -21,6 +21,12 @@ h1 { font-size: 1.7rem; font-weight: 700; line-height: 1.1; outline: none; }
 .money dd { margin: 0; font-size: 1.35rem; font-weight: 700; line-height: 1.35; }
 .box { color: var(--marigold); }
 
+.people { display: block; margin: 0; font-size: 0.85rem; line-height: 1.35; }
+.people dt { color: inherit; font-size: inherit; font-weight: 700; }
+.people dd { margin: 0; }
+.people dd + dt { margin-top: 0.4rem; }
+.people small { color: var(--muted-foreground); font-size: 0.8rem; font-weight: 400; }
+
 .wares { display: grid; gap: 0.35rem; margin: 0; padding: 0; list-style: none; }
 
 .wares li {
@@ -53,4 +59,14 @@ h1 { font-size: 1.7rem; font-weight: 700; line-height: 1.1; outline: none; }
     border-radius: 1.4rem;
     translate: 0 -50%;
   }
+}
+
+@media (max-height: 40rem) {
+  .shop { gap: 0.5rem; padding-block: 0.7rem; }
+}
+
+/* On a phone that's held sideways, what's for sale is beside the people. */
+@media (min-width: 35rem) and (max-height: 30rem) {
+  .shop { grid-template-columns: minmax(0, 1fr) 19rem; gap: 0.4rem 1rem; padding: 0.6rem 1rem; }
+  .tonight, .shop > :global(.targets), .actions { grid-column: 1 / -1; }
 }

@@ -2,7 +2,10 @@
 import ../commands
 import ../game
 import ../rules/gear { Item }
+import ../rules/people { Standing, doubter_margin }
+import ../rules/plate { regular_tip }
 import ../rules/week { Day, Week, star_money }
+import ../scene/badge { BadgeIcon }
 import ../sound
 import ../this_week
 import ./targets { Targets }
@@ -32,6 +35,10 @@ pub view Shop(week: Week) {
       title={@day.title}
       note="Each star puts {rupees(star_money)} in the box."
     />
+    <dl class="people">
+      <People week={week} standing={:regular} title="Regulars" note="one more plate, {rupees(regular_tip)} more a tip"/>
+      <People week={week} standing={:doubter} title="Doubters" note="need a mark {doubter_margin} higher"/>
+    </dl>
     <ul class="wares" aria-label="The shop">
       for item in Item.all { <Ware item={item} week={week}/> }
     </ul>
@@ -41,6 +48,13 @@ pub view Shop(week: Week) {
       <button on.click={game.show_menu()}>"Menu"</button>
     </div>
   </section>
+}
+
+view People(week: Week, standing: Standing, title: Str, note: Str) {
+  live names = week.people_who_are(standing).map(person => person.title)
+
+  <dt><BadgeIcon standing={standing}/>"{title} " <small>{note}</small></dt>
+  <dd>if @names.is_empty() { "Nobody" } else { "{@names.sorted().join(", ")}" }</dd>
 }
 
 view Ware(item: Item, week: Week) {

@@ -14,7 +14,7 @@
 .pani { fill: #6fbe4a; }
 .ladle { transition: rotate 0.12s; }
 .ladle.tipped { rotate: -32deg; }
-.ladle.big { scale: 1.4; }
+.ladle.big { scale: 1.35; translate: -10px -8px; }
 .big .cup { fill: #f2c14e; stroke: #8a5a14; }
 .big .handle { stroke: #f2c14e; }
 .stream.wide { stroke-width: 14; }

@@ -2,6 +2,7 @@
 import ../rules/circle { Place }
 import ../rules/customer { Customer }
 import ../rules/shell { Shell }
+import ./badge { Badge }
 import ./face { expression_of }
 import ./figure { Figure }
 import ./layout { head_spot }
@@ -66,7 +67,8 @@ view Bowl(shells: List<Shell>, now: Int) {
   </g>
 }
 
-// There's a dot for each shell of the plate, and a heart once the plate is pleasing them.
+// There's a dot for each shell of the plate, a badge for a regular or a doubter, and a heart once
+// the plate is pleasing them.
 view NameTag(customer: Customer) {
   live size = customer.kind().plate_size
 
@@ -82,6 +84,7 @@ view NameTag(customer: Customer) {
         r="6"
       />
     }
+    <g transform="translate(-64 -2)"><Badge standing={customer.standing}/></g>
     if customer.is_pleased() {
       <path class="heart" d="M64 14 C40 -2 52 -18 64 -7 C76 -18 88 -2 64 14 Z"/>
     }
