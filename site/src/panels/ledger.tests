@@ -1,4 +1,4 @@
-import test_tabs { css, role, wait }
+import test_tabs { BrowserTab, css, role, wait }
 import ../playing { hold, is_within_sides, open_muted }
 
 with test_tabs
@@ -44,5 +44,42 @@ test "every part of every bill can be read at any width from 360 pixels" {
     summary = tab.bounding_box(css(".summary"))
     cells = tab.bounding_boxes(css("tbody tr > *"))
     expect cells.size == 120 and cells.all(cell => is_within_sides(cell, summary))
+  }
+}
+
+// The note is inside the summary's edges, and clear of the lid that hides it.
+fn says_more(tab: BrowserTab) -> Bool {
+  (summary, note) = (tab.bounding_box(css(".summary")), tab.bounding_box(css(".more")))
+  is_inside = summary.y <= note.y and note.y + note.height <= summary.y + summary.height + 0.5
+  is_inside and not note.overlaps(tab.bounding_box(css(".lid")))
+}
+
+fn is_last_bill_in_view(tab: BrowserTab) -> Bool {
+  last = tab.bounding_box(css("tbody tr:last-child"))
+  tab.bounding_boxes(css(".summary, .ledger"))
+    .all(box => last.y + last.height <= box.y + box.height + 0.5)
+}
+
+test "the summary says that there are more bills just while the last is out of view" {
+  set_time_limit(120s)
+  (evening, bills, fit_a_laptop) = each(("Friday Market", 15, true), ("Diwali Night", 20, false))
+  tab = open_muted("/?crowd=1")
+  tab.set_frame_rate(10)
+  tab.click(role(:radio, evening))
+  tab.click("Open the stall")
+  wait(135s)
+  expect tab.texts(css(".more")) == ["More bills below, {bills} in all"]
+  for (width, height) in [(1280, 800), (1280, 500), (900, 700), (360, 640), (640, 360)] {
+    tab.resize(width, height)
+    tab.scroll_by(css(".summary"), 0.0, -5000.0)
+    wait(1s)
+    all_fit = fit_a_laptop and height == 800
+    expect is_last_bill_in_view(tab) == all_fit and says_more(tab) == not all_fit
+    tab.scroll_by(css(".summary"), 0.0, 5000.0)
+    wait(1s)
+    expect is_last_bill_in_view(tab)
+
+    // Scrolling stops at a whole pixel, so the lid's shadow covers one more.
+    expect (tab.bounding_box(css(".more")).y - tab.bounding_box(css(".lid")).y).abs() < 1.0
   }
 }

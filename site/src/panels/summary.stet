@@ -64,6 +64,10 @@ pub view Summary(stall: Stall) {
       <Actions/>
     </div>
     <Ledger bills={stall.circle.bills}/>
+    <p class="more" aria-hidden="true">
+      <Icon name={icons.arrow_down}/>"More bills below, {stall.circle.bills.size} in all"
+    </p>
+    <div class="lid"></div>
   </section>
 }
 
