@@ -65,8 +65,12 @@ h1 { font-size: 1.7rem; font-weight: 700; line-height: 1.1; outline: none; }
   .shop { gap: 0.5rem; padding-block: 0.7rem; }
 }
 
+@media (max-height: 32rem) {
+  .shop { gap: 0.3rem; padding: 0.4rem 1rem; }
+}
+
 /* On a phone that's held sideways, what's for sale is beside the people. */
 @media (min-width: 35rem) and (max-height: 30rem) {
-  .shop { grid-template-columns: minmax(0, 1fr) 19rem; gap: 0.4rem 1rem; padding: 0.6rem 1rem; }
+  .shop { grid-template-columns: minmax(0, 1fr) 19rem; column-gap: 1rem; }
   .tonight, .shop > :global(.targets), .actions { grid-column: 1 / -1; }
 }

@@ -51,7 +51,10 @@ pub view Summary(stall: Stall) {
         <Stars count={@stars}/>
       </header>
       <Takings stall={stall}/>
-      if game.week is not none { <CashBox reckoning={game.reckoning}/> }
+      if game.week is not none {
+        <CashBox reckoning={game.reckoning}/>
+        <WayOn/>
+      }
       <GoalList score={Score.of(stall)} evening={stall.evening}/>
       if stall.round.longest > 0 { <RoundChart stall={stall}/> }
       <p class="lesson">
@@ -61,7 +64,12 @@ pub view Summary(stall: Stall) {
           "One unbroken round, from the first shell to the last. Shabash!"
         }
       </p>
-      <Actions/>
+      if game.week is none {
+        <div class="actions">
+          <button class="primary" on.click={game.start()}>"Play again"</button>
+          <button on.click={game.show_menu()}>"Choose an evening"</button>
+        </div>
+      }
     </div>
     <Ledger bills={stall.circle.bills}/>
     <p class="more" aria-hidden="true">
@@ -71,12 +79,10 @@ pub view Summary(stall: Stall) {
   </section>
 }
 
-view Actions() {
+// This goes by the week as it's saved now, which another tab may have changed.
+view WayOn() {
   <div class="actions">
-    if game.week is none {
-      <button class="primary" on.click={game.start()}>"Play again"</button>
-      <button on.click={game.show_menu()}>"Choose an evening"</button>
-    } else if this_week.saved is some(week) {
+    if this_week.saved is some(week) {
       <button class="primary" on.click={game.show_shop()}>"On to {week.day().title}"</button>
       <button on.click={game.show_menu()}>"Menu"</button>
     } else {
