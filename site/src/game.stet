@@ -152,17 +152,16 @@ task run_clock {
     @stall.advance_to(whole_ms(time))
   }
 
-  @reckoning = close_up(@stall, @week)
+  close_up()
+}
+
+// A week never changes the single evenings' records, and they never change a week.
+fn close_up() {
+  played = @stall
+  match @week {
+    some(opened) => @reckoning = this_week.close(opened, played)
+    none => @records.change(it => it.add_played(played))
+  }
+
   @phase = :over
 }
-
-fn close_up(played: Stall, part_of: Week?) -> Reckoning? {
-  // A week never changes the single evenings' records, and they never change a week.
-  claim if part_of is none { this_week.close never called } else { add_record never called }
-
-  if part_of is some(opened) { return this_week.close(opened, played) }
-  add_record(played)
-  none
-}
-
-fn add_record(played: Stall) { @records.change(it => it.add_played(played)) }

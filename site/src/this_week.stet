@@ -23,7 +23,9 @@ pub fn start(number: Int, replacing: Text?) -> Bool {
   @week_slot.change(it => saved_week.start(edit it, id, number, replacing))
 }
 
-pub fn buy(shown: Week, item: Item) { @week_slot.change(it => saved_week.buy(edit it, shown, item)) }
+pub fn buy(shown: Week, item: Item) {
+  @week_slot.change(it => saved_week.buy(edit it, shown, item))
+}
 
 // Returns none if the saved week is no longer waiting for this evening.
 pub fn close(opened: Week, played: Stall) -> Reckoning? {

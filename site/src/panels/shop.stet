@@ -36,8 +36,18 @@ pub view Shop(week: Week) {
       note="Each star puts {rupees(star_money)} in the box."
     />
     <dl class="people">
-      <People week={week} standing={:regular} title="Regulars" note="one more plate, {rupees(regular_tip)} more a tip"/>
-      <People week={week} standing={:doubter} title="Doubters" note="need a mark {doubter_margin} higher"/>
+      <People
+        week={week}
+        standing={:regular}
+        title="Regulars"
+        note="one more plate, {rupees(regular_tip)} more a tip"
+      />
+      <People
+        week={week}
+        standing={:doubter}
+        title="Doubters"
+        note="need a mark {doubter_margin} higher"
+      />
     </dl>
     <ul class="wares" aria-label="The shop">
       for item in Item.all { <Ware item={item} week={week}/> }
@@ -54,7 +64,9 @@ view People(week: Week, standing: Standing, title: Str, note: Str) {
   live names = week.people_who_are(standing).map(person => person.title)
 
   <dt><BadgeIcon standing={standing}/>"{title} " <small>{note}</small></dt>
-  <dd>if @names.is_empty() { "Nobody" } else { "{@names.sorted().join(", ")}" }</dd>
+  <dd>
+    if @names.is_empty() { "Nobody" } else { "{@names.sorted().join(", ")}" }
+  </dd>
 }
 
 view Ware(item: Item, week: Week) {

@@ -43,8 +43,8 @@ pub type Week {
 
 pub Week is Json
 
-// Only the claims use these three. They're plain functions since a save is checked against them.
-fn earned_by(evenings: [Earnings]) -> Int {
+// Only the claims use these three.
+spec fn earned_by(evenings: [Earnings]) -> Int {
   evenings.sum(evening => Int(evening.takings) + 50 * evening.stars)
 }
 
@@ -56,7 +56,7 @@ table rent_for(evenings: Int) -> Int {
   else => 2100
 }
 
-fn cost_of(gear: Gear) -> Int {
+spec fn cost_of(gear: Gear) -> Int {
   (if gear.has_ladle { 300 } else { 0 })
     + (if gear.has_radio { 150 } else { 0 })
     + (if gear.has_thick_shells { 100 } else { 0 })
@@ -141,5 +141,12 @@ pub fn Week.move_on(edit self, earnings: Earnings, bills: [Bill]) {
 
   @box += earnings.total() - @day().rent
   @closed.push(earnings)
-  for bill in bills { @standings[bill.person] = standing_after(bill.farewell) }
+  for index, bill in bills {
+    invariant every person: Person {
+      (@standings.get(person) else :stranger)
+        == remembered((old self).standing_of(person), person, bills[..index])
+    }
+
+    @standings[bill.person] = standing_after(bill.farewell)
+  }
 }

@@ -30,7 +30,11 @@ pub view BigShell(shell: Shell?, now: Int, standard: Fill?, gear: Gear) {
       }
       if shell is not none { <text class="percent" y="44">"{@fill}%"</text> }
     </g>
-    <Ladle is_pouring={shell is not none and @fill < 100} reach={level(@fill)} is_big={gear.has_ladle}/>
+    <Ladle
+      is_pouring={shell is not none and @fill < 100}
+      reach={level(@fill)}
+      is_big={gear.has_ladle}
+    />
   </g>
 }
 
@@ -54,7 +58,9 @@ view Water(fill: Fill) {
 }
 
 view Ladle(is_pouring: Bool, reach: F64, is_big: Bool) {
-  if is_pouring { <path class="stream" class.wide={is_big} d="M6 -104 Q0 -92 0 -70 V{reach}"/> }
+  if is_pouring {
+    <path class="stream" class.wide={is_big} d="M6 -104 Q0 -92 0 -70 V{reach}"/>
+  }
   <g transform="translate(30 -112)">
     <g class="ladle" class.big={is_big} class.tipped={is_pouring}>
       <path class="handle" d="M22 -6 L46 -30"/>

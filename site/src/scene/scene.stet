@@ -37,7 +37,12 @@ pub view Scene(stall: Stall) {
           />
         }
       }
-      <BigShell shell={stall.in_hand()} now={stall.now} standard={@taker?.standard()} gear={stall.gear}/>
+      <BigShell
+        shell={stall.in_hand()}
+        now={stall.now}
+        standard={@taker?.standard()}
+        gear={stall.gear}
+      />
       <Reactions stall={stall}/>
     </svg>
   </div>
