@@ -1,5 +1,5 @@
 import json
-import test_tabs { BrowserTab, css, open_tab, wait }
+import test_tabs { BrowserTab, css, open_tab, role, wait }
 import ../playing { advice }
 import ../rules/week { week_after }
 import ../weeks { carry_on, open_evening, open_shop, tonight, wait_for_summary }
@@ -109,4 +109,15 @@ test "an evening that's started again has what another tab has bought for it" {
   expect drawn(first) == [0, 0, 0]
   first.click("Start the evening again")
   expect drawn(first) == [0, 1, 0]
+}
+
+test "if the browser can't save, the page says so, and a reload goes back to the last save" {
+  tab = open_shop(week_after([712]))
+  expect tab.texts(role(:alert)).join("") == ""
+  tab.set_storage_full(true)
+  tab.click(ladle)
+  expect box(tab) == "₹112" and tab.texts(role(:alert)).join("").contains("save")
+  tab.reload()
+  carry_on(tab)
+  expect box(tab) == "₹412" and drawn(tab) == [0, 0, 0]
 }

@@ -1,8 +1,11 @@
 // These players keep the evenings honest: care has to win, and no mindless habit may.
 import ./advice { would_go_soggy }
 import ./circle { place_count, wants_shell }
+import ./gear { Item }
+import ./saved_week { Outcome }
 import ./shell { pour_time, poured, tap_time }
 import ./stall { hold, pass }
+import ./week { Day, Week }
 
 // About how long a person takes between one press and the next.
 const reaction = 250
@@ -34,13 +37,16 @@ fn take_careful_turn(edit stall: Stall) {
   }
 }
 
-fn play(evening: Evening, seed: Int, take_turn: fn(edit Stall)) -> Score {
-  var stall = Stall(evening, evening.guest_list(seed))
+fn play_out(edit stall: Stall, take_turn: fn(edit Stall)) {
   while not stall.is_over() {
     pass(edit stall, reaction)
     take_turn(edit stall)
   }
+}
 
+fn play(evening: Evening, seed: Int, take_turn: fn(edit Stall)) -> Score {
+  var stall = Stall(evening, evening.guest_list(seed))
+  play_out(edit stall, take_turn)
   Score.of(stall)
 }
 
@@ -53,6 +59,23 @@ fn by_habit(evening: Evening, seed: Int, length: Int) -> Score {
 test "a careful player can earn all three stars on every evening" {
   evening = each(Evening.all)
   expect [1, 2, 3].any(seed => careful(evening, seed).stars(evening) == 3)
+}
+
+test "a careful player can finish a week, with or without the shop, and the box adds up" {
+  wanted = each(List<Item>(), Item.all.filter(_ => true))
+  var saved: Week? = Week("careful", 1), left = 0, earned = 0
+  for day in Day.all {
+    for item in wanted { saved_week.buy(edit saved, Week("careful", 1), item) }
+    opened = copy (saved else panic("the week goes on"))
+    var stall = opened.open_stall()
+    play_out(edit stall, take_careful_turn)
+    earned += stall.takings() + 50 * Score.of(stall).stars(day.like)
+    sum = saved_week.close(edit saved, opened, stall) else panic("it counts")
+    expect sum.outcome == if day == :diwali { Outcome.finished } else { :goes_on }
+    left = sum.after
+  }
+
+  expect left == earned - 3000 - (if wanted.is_empty() { 0 } else { 550 })
 }
 
 test "holding for the same time at every turn takes less than playing with care" {
