@@ -27,7 +27,8 @@ pub data Earnings { takings: u32, stars: StarCount }
 pub fn Earnings.total(self) -> Int { Int(@takings) + star_money * @stars }
 
 // `id` tells this week from any other that has the same number. A save that breaks a claim here
-// can't be read, and no field has a default, so neither can one that has lost a field.
+// can't be read, and neither can one that has lost a field. Only the last has a default, for the
+// weeks that were saved before there were second tries.
 pub type Week {
   pub readonly id: Text,
   pub readonly number: Int,
@@ -35,11 +36,14 @@ pub type Week {
   pub readonly gear: Gear,
   pub readonly closed: List<Earnings>,
   standings: Map<Person, Standing>,
+  pub readonly has_used_second_try: Bool = false,
 }
   // A week that has ended isn't kept.
   claim @closed.size < 5
   claim @box == earned_by(@closed) - rent_for(@closed.size) - cost_of(@gear)
   claim @box >= 0
+  // A second try is never given back.
+  claim every method { @has_used_second_try or not old @has_used_second_try }
 
 pub Week is Json
 
@@ -65,6 +69,7 @@ spec fn cost_of(gear: Gear) -> Int {
 pub fn Week.new(id: Text, number: Int) -> Week {
   claim result.id == id and result.number == number
   claim result.box == 0 and result.gear == Gear {} and result.closed.is_empty()
+  claim not result.has_used_second_try
   claim every person: Person { result.standing_of(person) == :stranger }
 
   Week { id, number, box: 0, gear: Gear {}, closed: [], standings: Map() }
@@ -115,6 +120,18 @@ pub fn Week.buy(edit self, item: Item) {
   @gear.add(item)
 }
 
+// The second try is spent, and nothing else has changed.
+pub spec fn has_spent_second_try(before: Week, after: Week) -> Bool {
+  not before.has_used_second_try and identical(after, Week { ..before, has_used_second_try: true })
+}
+
+pub fn Week.use_second_try(edit self) {
+  proved require not @has_used_second_try
+  claim has_spent_second_try(old self, self)
+
+  @has_used_second_try = true
+}
+
 // A person's latest bill decides how they come back. Someone who has none stays as they were.
 pub spec fn are_remembered(before: Week, after: Week, bills: [Bill]) -> Bool {
   every person: Person {
@@ -138,6 +155,7 @@ pub fn Week.move_on(edit self, earnings: Earnings, bills: [Bill]) {
   proved require @day() != :diwali and @box + earnings.total() >= @day().rent
   claim @closed == old @closed + [earnings] and are_remembered(old self, self, bills)
   claim @id == old @id and @number == old @number and @gear == old @gear
+  claim @has_used_second_try == old @has_used_second_try
 
   @box += earnings.total() - @day().rent
   @closed.push(earnings)

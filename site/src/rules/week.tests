@@ -84,8 +84,21 @@ test "Kavya comes back as her latest bill left her, and it doesn't build up" {
 test "a week reads back as it was saved" {
   var week = week_after([712], number: each(1, Int.max_value(), Int.min_value()))
   week.buy(:ladle)
+  if each(false, true) { week.use_second_try() }
   go_on(edit week, 500, [bill_for(:kavya, :full), bill_for(:golu, :fed_up)])
   expect json.try_decode<Week>(json.encode(week)) == week
+}
+
+// Thursday of week 1, with ₹812 and the ladle, as it was saved before there were second tries.
+pub const old_save = `{"id":"old","number":1,"box":812,`
+  + `"gear":{"has_ladle":true,"has_radio":false,"has_thick_shells":false},`
+  + `"closed":[{"takings":712,"stars":0},{"takings":1000,"stars":3}],`
+  + `"standings":[["kavya","regular"]]}`
+
+test "a week that was saved before there were second tries has one" {
+  week = json.try_decode<Week>(old_save) else panic("it can be read")
+  expect (week.day(), week.box, week.gear) == (:thursday, 812, Gear { has_ladle: true })
+  expect week.standing_of(:kavya) == :regular and not week.has_used_second_try
 }
 
 test "a damaged save can't be read" {
@@ -105,7 +118,8 @@ test "a damaged save can't be read" {
     (`"takings":712,"stars":0`, `"takings":512,"stars":4`),
     (`"stars":0}`, `"stars":0}` + `,{"takings":450,"stars":0}`.repeat(4)),
     ("kavya", "nobody"),
-    ("]]}", ""),
+    (`]],"has_used_second_try":false}`, ""),
+    (`"has_used_second_try":false`, `"has_used_second_try":"soggy"`),
   )
   expect saved.contains(from) and json.try_decode<Week>(saved.replace(from, to)) is none
 }
