@@ -4,7 +4,7 @@ import ./bill { Bill }
 import ./gear { Item }
 import ./goals { Score }
 import ./stall { Stall }
-import ./week { Day, Earnings, Week, are_remembered, has_bought }
+import ./week { Day, Earnings, Week, are_remembered, has_bought, has_spent_second_try }
 
 // Starts a week, unless that would lose one which the player hasn't agreed to replace.
 pub fn start(edit saved: Week?, id: Text, number: Int, replacing: Text?) -> Bool {
@@ -29,18 +29,37 @@ pub fn buy(edit saved: Week?, shown: Week, item: Item) {
   if edit saved is some(week) and week.id == shown.id { week.buy(item) }
 }
 
-// `opened` is the week as it stood when the evening began.
+// `opened` is the week as it stood when the evening began. If the second try has been used since,
+// this evening is either a first try, or one whose guests remember a first try.
 pub fn is_waiting(saved: Week?, opened: Week) -> Bool {
   claim result
-    == (saved is some(it) and it.id == opened.id and it.closed.size == opened.closed.size)
+    == (saved is some(it)
+      and it.id == opened.id
+      and it.closed.size == opened.closed.size
+      and it.has_used_second_try == opened.has_used_second_try)
 
-  saved is some(week) and week.id == opened.id and week.day() == opened.day()
+  saved is some(week)
+    and week.is_at_same_evening(opened)
+    and week.has_used_second_try == opened.has_used_second_try
 }
 
 pub type Outcome = goes_on | finished | lost(missing: Int)
 
+// The offer to take back an evening, which found the saved week as `was` and left it as `left`.
+// It's never saved, so it goes with the summary that shows it.
+pub type SecondTry { was: Week, left: Week? }
+  claim not @was.has_used_second_try
+  claim if @left is some(next) { next.id == @was.id and not next.has_used_second_try }
+
 // The sum that's done as an evening closes. The box had `before` in it, and is left with `after`.
-pub data Reckoning { day: Day, before: Int, earnings: Earnings, after: Int, outcome: Outcome }
+pub data Reckoning {
+  day: Day,
+  before: Int,
+  earnings: Earnings,
+  after: Int,
+  outcome: Outcome,
+  second_try: SecondTry?,
+}
 
 spec fn is_reckoned(sum: Reckoning, week: Week, takings: Int, stars: Int) -> Bool {
   rent = [300, 450, 600, 750, 900][week.closed.size]
@@ -67,7 +86,15 @@ spec fn has_followed(was: Week, saved: Week?, sum: Reckoning, bills: [Bill]) -> 
     and week.box == sum.after
     and week.closed == was.closed + [sum.earnings]
     and (week.id, week.number, week.gear) == (was.id, was.number, was.gear)
+    and week.has_used_second_try == was.has_used_second_try
     and are_remembered(was, week, bills)
+}
+
+// A week that still has its second try is offered it, unless it has just been finished.
+spec fn is_offered_rightly(was: Week, saved: Week?, sum: Reckoning) -> Bool {
+  is_due = not was.has_used_second_try and sum.outcome != :finished
+  offer = sum.second_try else return not is_due
+  is_due and identical(offer.was, was) and identical(offer.left, saved)
 }
 
 // This is the page's only way to put money in the box. It returns none if the evening doesn't
@@ -78,6 +105,7 @@ pub fn close(edit saved: Week?, opened: Week, stall: Stall) -> Reckoning? {
   claim if old saved is some(was) and result is some(sum) {
     is_reckoned(sum, was, stall.takings(), Score.of(stall).stars(was.day().like))
       and has_followed(was, saved, sum, stall.circle.bills)
+      and is_offered_rightly(was, saved, sum)
   } else {
     identical(saved, old saved)
   }
@@ -93,16 +121,55 @@ pub fn close(edit saved: Week?, opened: Week, stall: Stall) -> Reckoning? {
 fn settle(edit saved: Week?, opened: Week, earnings: Earnings, bills: [Bill]) -> Reckoning? {
   if not is_waiting(saved, opened) { return none }
   edit week = saved else panic("a week is waiting")
+  was = copy week
   (day, before) = (week.day(), week.box)
   in_box = before + earnings.total()
-  if in_box < day.rent {
-    saved = none
-    return Reckoning { day, before, earnings, after: in_box, outcome: :lost(day.rent - in_box) }
+  (outcome, after) = if in_box < day.rent {
+    (Outcome.lost(day.rent - in_box), in_box)
+  } else {
+    (if day == :diwali { Outcome.finished } else { :goes_on }, in_box - day.rent)
   }
 
-  outcome = if day == :diwali { Outcome.finished } else { :goes_on }
-  if outcome == :finished { saved = none } else { week.move_on(earnings, bills) }
-  Reckoning { day, before, earnings, after: in_box - day.rent, outcome }
+  if outcome == :goes_on { week.move_on(earnings, bills) } else { saved = none }
+  is_final = was.has_used_second_try or outcome == :finished
+  second_try = if is_final { none } else { some(SecondTry { was, left: saved }) }
+  Reckoning { day, before, earnings, after, outcome, second_try }
+}
+
+// The offer stands only while the saved week is as the evening left it. Another tab may have spent
+// the takings since, played on or started a new week.
+pub fn SecondTry.stands(self, saved: Week?) -> Bool {
+  claim result == (saved == @left)
+
+  saved == @left
+}
+
+// Puts the week back as the evening found it. Returns false if the offer no longer stands.
+pub fn take_back(edit saved: Week?, offer: SecondTry) -> Bool {
+  claim result == (old saved == offer.left)
+  claim if result {
+    saved is some(week) and has_spent_second_try(offer.was, week)
+  } else {
+    identical(saved, old saved)
+  }
+
+  // No other week is ever replaced, and a week that has had its second try is left alone.
+  claim if result and old saved is some(it) { saved?.id == it.id and not it.has_used_second_try }
+
+  // Afterward no tab's offer stands, and no evening that any tab had begun can count.
+  claim if result {
+    every other: SecondTry { not other.stands(saved) }
+  }
+
+  claim if result {
+    every opened: Week { opened.has_used_second_try or not is_waiting(saved, opened) }
+  }
+
+  if not offer.stands(saved) { return false }
+  var week = copy offer.was
+  week.use_second_try()
+  saved = week
+  true
 }
 
 // The most that a finished week has left in the box, counting this evening.

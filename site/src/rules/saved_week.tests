@@ -1,7 +1,8 @@
 import json
+import ./gear { Gear }
 import ./people { Person, Standing }
 import ./plate { Farewell }
-import ./week { StarCount, bill_for, week_after }
+import ./week { StarCount, bill_for, go_on, week_after }
 
 fn seen(saved: Week?) -> Week { saved else panic("there's a saved week") }
 
@@ -64,6 +65,94 @@ test "a week that finishes with nothing is a best week, and one that's lost on D
   (takings, best) = each((200, some(0)), (199, none))
   var saved: Week? = week_after([700, 700, 700, 700])
   expect best_after(none, take_in(edit saved, u32(takings), 0) else panic("it counts")) == best
+}
+
+fn offer_in(sum: Reckoning?) -> SecondTry { sum?.second_try else panic("it's offered") }
+
+// The evening, the box, and whether the second try has been used, after a reload.
+fn state_of(saved: Week?) -> (Day, Int, Bool) {
+  week = seen(reloaded(saved))
+  (week.day(), week.box, week.has_used_second_try)
+}
+
+test "a second try at Wednesday stands though it's worse, and there isn't another" {
+  var saved: Week? = week_after([712])
+  first = take_in(edit saved, 700, 3)
+  expect state_of(saved) == (:thursday, 812, false)
+  expect take_back(edit saved, offer_in(first)) and state_of(saved) == (:wednesday, 412, true)
+  expect not take_back(edit saved, offer_in(first))
+  second = take_in(edit saved, 500, 1) else panic("it counts")
+  expect second.second_try is none and not take_back(edit saved, offer_in(first))
+  expect state_of(saved) == (:thursday, 512, true)
+  thursday = take_in(edit saved, each(0, 700), 0) else panic("it counts")
+  expect thursday.second_try is none
+}
+
+test "a lost week comes back with its ladle, and can buy more" {
+  var saved: Week? = week_after([712])
+  shown = copy seen(saved)
+  buy(edit saved, shown, :ladle)
+  first = take_in(edit saved, 300, 0)
+  expect first?.outcome == :lost(38) and saved is none
+  expect take_back(edit saved, offer_in(first)) and state_of(saved) == (:wednesday, 112, true)
+  expect seen(saved).gear == Gear { has_ladle: true }
+  buy(edit saved, shown, :thick_shells)
+  expect seen(saved).box == 12
+  expect take_in(edit saved, 438, 0)?.outcome == :goes_on
+  expect state_of(saved) == (:thursday, 0, true)
+}
+
+test "people forget an evening that's taken back, and the same crowd comes" {
+  var thursday = week_after([])
+  go_on(edit thursday, 1000, [bill_for(:kavya, :full)])
+  go_on(edit thursday, 1000, [])
+  var saved: Week? = copy thursday
+  bills = [bill_for(:kavya, :fed_up), bill_for(:golu, :full), bill_for(:dara, :unimpressed)]
+  first = settle(edit saved, thursday, Earnings { takings: 100, stars: 0 }, bills)
+  expect seen(saved).people_who_are(:doubter) == [:kavya, :dara]
+  expect take_back(edit saved, offer_in(first))
+  week = seen(reloaded(saved))
+  expect week.people_who_are(:regular) == [:kavya] and week.people_who_are(:doubter) == []
+  expect week.open_stall() == thursday.open_stall()
+}
+
+test "a Diwali that lost the week can be tried again, and one that finished it can't" {
+  var saved: Week? = week_after([400, 450, 600, 750])
+  expect state_of(saved) == (:diwali, 100, false)
+  if each(true, false) {
+    first = take_in(edit saved, 700, 0)
+    expect first?.outcome == :lost(100) and take_back(edit saved, offer_in(first))
+  }
+
+  sum = take_in(edit saved, 820, 2) else panic("it counts")
+  expect (sum.outcome, sum.after) == (:finished, 120) and sum.second_try is none
+  expect saved is none and best_after(none, sum) == 120
+}
+
+test "an evening can't be taken back once another tab has bought, played on or started afresh" {
+  (takings, change) = each((700, "buy"), (700, "close"), (700, "start"), (0, "start"))
+  var saved: Week? = week_after([712])
+  offer = offer_in(take_in(edit saved, u32(takings), 0))
+  match change {
+    "buy" => buy(edit saved, week_after([712]), :thick_shells)
+    "close" => _ = take_in(edit saved, 600, 0)
+    else => _ = start(edit saved, "another", 1, "test")
+  }
+
+  changed = copy saved
+  expect not take_back(edit saved, offer) and saved == changed
+}
+
+test "an evening that another tab began before the second try doesn't count" {
+  wednesday = week_after([712])
+  var saved: Week? = copy wednesday
+  offer = offer_in(take_in(edit saved, 700, 3))
+  thursday = copy seen(saved)
+  expect take_back(edit saved, offer)
+  for opened in [wednesday, thursday] {
+    expect settle(edit saved, opened, Earnings { takings: 900, stars: 3 }, []) is none
+    expect take_in(edit saved, 700, 0)?.day == opened.day()
+  }
 }
 
 // A plain version of the saved week, which keeps the box as a list of all that went in and out.

@@ -82,6 +82,10 @@ pub fn Week.day(self) -> Day {
   Day.all[@closed.size]
 }
 
+pub fn Week.is_at_same_evening(self, other: Week) -> Bool {
+  @id == other.id and @day() == other.day()
+}
+
 pub fn Week.standing_of(self, person: Person) -> Standing { @standings.get(person) else :stranger }
 
 pub fn Week.people_who_are(self, standing: Standing) -> List<Person> {
