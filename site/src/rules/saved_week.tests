@@ -162,7 +162,11 @@ data Plain {
   entries: List<Int> = [],
   bought: List<Item> = [],
   bills: List<(Person, Farewell)> = [],
+  second_tries: Int = 0,
 }
+
+// A tab's summary, with the plain week just after its evening, even if that lost it.
+data Summary { offer: SecondTry, plain: Plain }
 
 fn Plain.standing_of(self, person: Person) -> Standing {
   (_, farewell) = @bills.last_where(bill => bill.0 == person) else return :stranger
@@ -178,8 +182,15 @@ type Step =
   | start(Tab)
   | buy(Tab, Item)
   | close(Tab, Takings, StarCount, Person, Farewell)
+  | try_again(Tab)
 
-data Browser { saved: Week?, plain: Plain?, started: Int = 0 }
+data Browser {
+  saved: Week?,
+  plain: Plain?,
+  started: Int = 0,
+  summaries: Map<Tab, Summary> = Map(),
+  tried_again: Set<Text> = Set(),
+}
 
 fn Browser.start(edit self, shown: Week) {
   @started += 1
@@ -201,9 +212,13 @@ fn Browser.buy(edit self, shown: Week, item: Item) {
   plain.entries.push(-price)
 }
 
-fn Browser.close(edit self, opened: Week, earnings: Earnings, bill: Bill) {
+fn Browser.close(edit self, tab: Tab, opened: Week, earnings: Earnings, bill: Bill) {
+  _ = @summaries.swap_remove(tab)
   sum = settle(edit @saved, opened, earnings, [bill])
-  counts = @plain is some(it) and "{it.serial}" == opened.id and it.evenings == opened.closed.size
+  counts = @plain is some(it)
+    and "{it.serial}" == opened.id
+    and it.evenings == opened.closed.size
+    and it.second_tries == (if opened.has_used_second_try { 1 } else { 0 })
   expect (sum is not none) == counts
   edit plain = @plain else return
   if not counts { return }
@@ -220,7 +235,25 @@ fn Browser.close(edit self, opened: Week, earnings: Earnings, bill: Bill) {
       :goes_on
     }
 
+  expect (sum?.second_try is not none)
+    == (plain.second_tries == 0 and (left < 0 or plain.evenings < 5))
+  if sum?.second_try is some(offer) { @summaries[tab] = Summary { offer, plain } }
   if left < 0 or plain.evenings == 5 { @plain = none }
+}
+
+fn Browser.try_again(edit self, tab: Tab) {
+  summary = @summaries.swap_remove(tab) else return
+  var plain = copy summary.plain
+  is_untouched = if plain.entries.sum() < 0 { @plain is none } else { @plain == plain }
+  expect take_back(edit @saved, summary.offer) == is_untouched
+  if not is_untouched { return }
+  expect not @tried_again.has(seen(@saved).id)
+  @tried_again.add(seen(@saved).id)
+  plain.entries.truncate(plain.entries.size - 3)
+  _ = plain.bills.pop()
+  plain.evenings -= 1
+  plain.second_tries += 1
+  @plain = plain
 }
 
 test "whatever two tabs do, and in any order, the box agrees with a plain list" (
@@ -234,13 +267,15 @@ test "whatever two tabs do, and in any order, the box agrees with a plain list" 
       :start(tab) => browser.start(shown[Int(tab)])
       :buy(tab, item) => browser.buy(shown[Int(tab)], item)
       :close(tab, takings, stars, person, farewell) => {
-        browser.close(shown[Int(tab)], Earnings { takings, stars }, bill_for(person, farewell))
+        browser.close(tab, shown[Int(tab)], Earnings { takings, stars }, bill_for(person, farewell))
       }
+      :try_again(tab) => browser.try_again(tab)
     }
 
     browser.saved = reloaded(browser.saved)
     expect browser.saved?.box == browser.plain.map(plain => plain.entries.sum())
     if browser.saved is some(week) and browser.plain is some(plain) {
+      expect week.has_used_second_try == (plain.second_tries == 1)
       expect every item in Item.all { week.gear.has(item) == plain.bought.has(item) }
       expect every person in Person.all { week.standing_of(person) == plain.standing_of(person) }
     }
