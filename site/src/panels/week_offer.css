@@ -4,6 +4,3 @@ small { color: var(--muted-foreground); }
 .buttons { display: flex; flex-wrap: wrap; gap: 0.5rem; width: 100%; }
 .buttons button { flex: auto; min-height: 2.75rem; white-space: normal; }
 .carry-on { background: var(--mint); color: var(--ink); font-weight: 700; }
-
-.question { width: min(22rem, 100% - 2rem); }
-.question h2 { font-size: 1.5rem; }

@@ -1,9 +1,8 @@
 // The menu's offer of a week, to start or to carry on.
-import widgets/dialog
 import ../commands
 import ../game
-import ../rules/week { Week }
 import ../this_week
+import ./question { Question }
 import ./words { rupees }
 
 pub view WeekOffer() {
@@ -39,26 +38,14 @@ pub view WeekOffer() {
     </div>
   </section>
   if @is_asking and not commands.shows_help and this_week.saved is some(week) {
-    <Question week={week} on.answer={if value { start(week.id) } else { @is_asking = false }}/>
-  }
-}
-
-// This isn't `dialog.confirm`, whose dialog wouldn't pass on the shortcuts.
-view Question(week: Week, on.answer: Bool) {
-  <dialog.AlertDialog
-    class="question"
-    aria-label="Replace your week?"
-    on.close={on.answer(false)}
-    on.keydown={commands.key_down(event)}
-  >
-    <h2>"Replace your week?"</h2>
-    <p>
+    <Question
+      title="Replace your week?"
+      no="Keep it"
+      yes="Replace it"
+      on.answer={if value { start(week.id) } else { @is_asking = false }}
+    >
       "Week {week.number} is waiting for {week.day().title}, with {rupees(week.box)} in the box. "
       "A new week would take its place."
-    </p>
-    <div class="buttons">
-      <button class="primary" autofocus on.click={on.answer(false)}>"Keep it"</button>
-      <button on.click={on.answer(true)}>"Replace it"</button>
-    </div>
-  </dialog.AlertDialog>
+    </Question>
+  }
 }

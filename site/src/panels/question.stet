@@ -1,0 +1,20 @@
+// A question before a step that can't be undone.
+import widgets/dialog
+import ../commands
+
+// This isn't `dialog.confirm`, whose dialog wouldn't pass on the shortcuts.
+pub view Question(title: Str, no: Str, yes: Str, children: view(), on.answer: Bool) {
+  <dialog.AlertDialog
+    class="question"
+    aria-label={title}
+    on.close={on.answer(false)}
+    on.keydown={commands.key_down(event)}
+  >
+    <h2>{title}</h2>
+    <p>children()</p>
+    <div class="buttons">
+      <button class="primary" autofocus on.click={on.answer(false)}>{no}</button>
+      <button on.click={on.answer(true)}>{yes}</button>
+    </div>
+  </dialog.AlertDialog>
+}
