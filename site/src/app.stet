@@ -19,8 +19,14 @@ import ./this_week
 with Speaker = WebAudio {}
 
 // Nothing is written to the browser's storage but the start of a week, a purchase, the closing of
-// an evening, and muting.
-claim never uses Storage.set except [this_week.start, this_week.buy, game.close_up, sound.toggle]
+// an evening, taking one back, and muting.
+claim never uses Storage.set except [
+  this_week.start,
+  this_week.buy,
+  game.close_up,
+  game.try_again,
+  sound.toggle,
+]
 
 // Every note goes through `sound.play`, which looks at whether the game is muted.
 claim never uses Speaker.start except [sound.play]

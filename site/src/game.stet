@@ -3,7 +3,7 @@ import router
 import storage
 import ./rules/evening { Evening }
 import ./rules/records { Records }
-import ./rules/saved_week { Reckoning, is_waiting }
+import ./rules/saved_week { Reckoning }
 import ./rules/shell { tap_time }
 import ./rules/stall { Stall }
 import ./rules/week { Week }
@@ -70,7 +70,16 @@ pub fn start_evening_of(chosen: Week) { open(chosen.open_stall(), chosen) }
 // An evening of a week comes again, with anything that another tab has bought for it meanwhile.
 pub fn restart() {
   opened = @week else return start()
-  start_evening_of(if this_week.saved is some(it) and is_waiting(it, opened) { it } else { opened })
+  latest = this_week.saved else opened
+  start_evening_of(if latest.is_at_same_evening(opened) { latest } else { opened })
+}
+
+// Takes back the evening that has just closed, and returns to its shop.
+pub fn try_again() {
+  offer = @reckoning?.second_try else return
+  if not this_week.take_back(offer) { return }
+  @reckoning = none
+  show_shop()
 }
 
 fn open(take opened: Stall, take part_of: Week?) {

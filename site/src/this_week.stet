@@ -3,7 +3,7 @@ import json
 import page
 import storage
 import ./rules/gear { Item }
-import ./rules/saved_week { Reckoning }
+import ./rules/saved_week { Reckoning, SecondTry }
 import ./rules/stall { Stall }
 import ./rules/week { Week }
 
@@ -32,4 +32,9 @@ pub fn close(opened: Week, played: Stall) -> Reckoning? {
   sum = try @week_slot.change(it => saved_week.close(edit it, opened, played))
   if sum.outcome == :finished { @best_slot.change(it => it = saved_week.best_after(it, sum)) }
   sum
+}
+
+// Returns false if the saved week is no longer as that evening left it.
+pub fn take_back(offer: SecondTry) -> Bool {
+  @week_slot.change(it => saved_week.take_back(edit it, offer))
 }

@@ -1,6 +1,7 @@
 // Helpers for the page tests of a week.
 import json
 import test_tabs { BrowserTab, css, open_blank_tab, wait }
+import ./playing { hold }
 import ./rules/people { Person }
 import ./rules/plate { Farewell }
 import ./rules/week { Week, bill_for, go_on, week_after }
@@ -43,6 +44,16 @@ pub fn tonight(tab: BrowserTab) -> List<Text> { tab.texts(css(".shop h1, .money 
 pub fn remembered(tab: BrowserTab) -> List<Text> { tab.texts(css(".people dd")) }
 
 pub fn week_buttons(tab: BrowserTab) -> List<Text> { tab.texts(css(".week-offer button")) }
+
+// The summary's buttons.
+pub fn buttons(tab: BrowserTab) -> List<Text> { tab.texts(css(".summary .actions button")) }
+
+// Serves one shell, which takes ₹5, and lets the evening run out.
+pub fn sell_one_shell(tab: BrowserTab) {
+  wait(200ms)
+  hold(tab, 1s)
+  wait_for_summary(tab)
+}
 
 pub fn wait_for_summary(tab: BrowserTab) {
   for _ in 0..30 {

@@ -2,20 +2,14 @@ import json
 import test_tabs { BrowserTab, css, open_tab, wait }
 import ../playing { hold, numbers, open_muted, take_advised_turn }
 import ../rules/week { week_after }
-import ../weeks { carry_on, open_evening, remembered, tonight, wait_for_summary, week_buttons }
+import ../weeks {
+  buttons, carry_on, open_evening, remembered, sell_one_shell, tonight, wait_for_summary,
+  week_buttons,
+}
 
 with test_tabs
 
 fn sum(tab: BrowserTab) -> List<Text> { tab.texts(css(".cash-box dd")) }
-
-fn buttons(tab: BrowserTab) -> List<Text> { tab.texts(css(".summary .actions button")) }
-
-// Serves one shell, which takes ₹5, and lets the evening run out.
-fn sell_one_shell(tab: BrowserTab) {
-  wait(200ms)
-  hold(tab, 1s)
-  wait_for_summary(tab)
-}
 
 test "pressing nothing on Tuesday loses the week, ₹300 short" {
   set_time_limit(120s)
@@ -56,7 +50,7 @@ test "a good Tuesday puts its takings and its stars in the box, and leads on to 
   expect tab.count(css(".won")) == 3 and tab.is_visible("3 stars at ₹50")
   expect sum(tab) == ["₹0", "+₹{takings}", "+₹150", "−₹300", left]
   expect tab.texts(css(".summary header p, h1")) == ["Tuesday", "The best stall in town"]
-  expect buttons(tab) == ["On to Wednesday", "Menu"]
+  expect buttons(tab) == ["On to Wednesday", "Try tonight again", "Menu"]
   regulars = tab.texts(css("tbody tr")).filter(row => row.ends_with("full") or row.ends_with("end"))
   tab.click("On to Wednesday")
   expect regulars.size > 5

@@ -1,6 +1,7 @@
 // A question before a step that can't be undone.
 import widgets/dialog
 import ../commands
+import ../controls
 
 // This isn't `dialog.confirm`, whose dialog wouldn't pass on the shortcuts.
 pub view Question(title: Str, no: Str, yes: Str, children: view(), on.answer: Bool) {
@@ -8,7 +9,10 @@ pub view Question(title: Str, no: Str, yes: Str, children: view(), on.answer: Bo
     class="question"
     aria-label={title}
     on.close={on.answer(false)}
-    on.keydown={commands.key_down(event)}
+    on.keydown={
+      controls.ignore_held_key(event)
+      commands.key_down(event)
+    }
   >
     <h2>{title}</h2>
     <p>children()</p>

@@ -20,6 +20,7 @@ h1 { font-size: 1.7rem; font-weight: 700; line-height: 1.1; outline: none; }
 .money dt { color: var(--muted-foreground); font-size: 0.85rem; font-weight: 400; }
 .money dd { margin: 0; font-size: 1.35rem; font-weight: 700; line-height: 1.35; }
 .box { color: var(--marigold); }
+.second-try { color: var(--muted-foreground); font-size: 0.85rem; line-height: 1.35; }
 
 .people { display: block; margin: 0; font-size: 0.85rem; line-height: 1.35; }
 .people dt { color: inherit; font-size: inherit; font-weight: 700; }

@@ -30,6 +30,13 @@ pub view Shop(week: Week) {
         <div><dt>"Rent tonight"</dt><dd>{rupees(@day.rent)}</dd></div>
       </dl>
     </div>
+    <p class="second-try">
+      if week.has_used_second_try {
+        "This week's second try has been used."
+      } else {
+        "This week's second try is still there."
+      }
+    </p>
     <Targets
       evening={@day.like}
       title={@day.title}

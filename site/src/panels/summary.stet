@@ -1,5 +1,6 @@
 // The last screen: how the evening went, and what to try next.
 import icons { Icon }
+import ../commands
 import ../game
 import ../rules/bill { shell_price }
 import ../rules/evening { Evening }
@@ -11,6 +12,7 @@ import ../rules/stall { Stall }
 import ../this_week
 import ./cash_box { CashBox }
 import ./ledger { Ledger }
+import ./question { Question }
 import ./round_chart { RoundChart }
 import ./stars { Stars }
 import ./words { goal_text, rupees }
@@ -79,16 +81,47 @@ pub view Summary(stall: Stall) {
   </section>
 }
 
+// How the offer of a second try stands.
+type Offer = unmade | open | asking | withdrawn
+
 // This goes by the week as it's saved now, which another tab may have changed.
 view WayOn() {
-  <div class="actions">
+  var offer = if game.reckoning?.second_try is none { Offer.unmade } else { :open }
+
+  // Once it's withdrawn it stays so, even if the other tab's new week is then lost too.
+  task withdraw {
+    run while game.reckoning?.second_try is some(it) and not it.stands(this_week.saved)
+
+    @offer = :withdrawn
+  }
+
+  <div class="actions way-on">
     if this_week.saved is some(week) {
       <button class="primary" on.click={game.show_shop()}>"On to {week.day().title}"</button>
-      <button on.click={game.show_menu()}>"Menu"</button>
     } else {
       <button class="primary" on.click={game.show_menu()}>"Back to the menu"</button>
     }
+    if @offer is :open | :asking {
+      <button on.click={@offer = :asking}>"Try tonight again"</button>
+    }
+    if this_week.saved is not none { <button on.click={game.show_menu()}>"Menu"</button> }
   </div>
+  if @offer == :withdrawn {
+    <p class="too-late" role="status">
+      "Another tab has changed the week, so tonight can't be tried again."
+    </p>
+  }
+  if @offer == :asking and not commands.shows_help {
+    <Question
+      title="Use your second try?"
+      no="No, keep this one"
+      yes="Yes, try again"
+      on.answer={if value { game.try_again() } else { @offer = :open }}
+    >
+      "{game.title} will be taken back, and you'll meet the same crowd again. "
+      "You get one second try a week, and it stands even if it's worse."
+    </Question>
+  }
 }
 
 view Takings(stall: Stall) {
