@@ -1,7 +1,8 @@
 // A week's second try, on the page. The ticket's exact takings are in rules/saved_week.tests.
-import test_tabs { BrowserTab, css, wait }
+import json
+import test_tabs { BrowserTab, css, open_tab, wait }
 import ./playing { open_muted }
-import ./rules/week { bill_for, go_on, old_save, week_after }
+import ./rules/week { go_on, old_save, week_after }
 import ./weeks {
   buttons, carry_on, open_evening, open_shop, remembered, sell_one_shell, tonight, wait_for_summary,
   wednesday_after, week_buttons,
@@ -175,4 +176,79 @@ test "a single evening has no second try, even straight after a week's evening t
   tab.click("Menu")
   press_nothing(tab)
   expect buttons(tab) == ["Play again", "Choose an evening"]
+}
+
+const too_late = "Another tab has changed the week, so tonight can't be tried again."
+
+fn open_another_tab() -> BrowserTab {
+  tab = open_tab("/")
+  tab.set_frame_rate(10)
+  tab
+}
+
+test "a purchase in another tab ends the offer, even while it's asking, and spends no second try" {
+  set_time_limit(120s)
+  first = open_evening(week_after([1000]))
+  wait_for_summary(first)
+  first.click("Try tonight again")
+  second = open_another_tab()
+  carry_on(second)
+  expect first.count(css("dialog")) == 1 and not first.is_visible(too_late)
+  second.click("Buy Radio, ₹150")
+  expect first.count(css("dialog")) == 0 and first.is_visible(too_late)
+  expect buttons(first) == ["On to Thursday", "Menu"]
+  first.click("On to Thursday")
+  expect tonight(first) == ["Thursday", "₹100", "₹600"] and first.is_visible(still_there)
+}
+
+test "yes changes nothing if the week has gone on or been replaced unheard" {
+  set_time_limit(120s)
+  (takings, changed) = each((1000, week_after([1000, 0, 700])), (300, week_after([], number: 9)))
+  tab = open_evening(week_after([u32(takings)]))
+  wait_for_summary(tab)
+  tab.store(:local, "week", json.encode(changed), is_heard: false)
+  say_yes(tab)
+  expect tab.stored(:local, "week") == json.encode(changed) and tab.is_visible(too_late)
+  expect buttons(tab) == ["On to {changed.day().title}", "Menu"] and tab.count(css("dialog")) == 0
+}
+
+test "a lost week stays lost once another tab has started a new one, even if that's lost too" {
+  set_time_limit(120s)
+  first = open_evening(week_after([]))
+  wait_for_summary(first)
+  second = open_another_tab()
+  second.click("Start a week")
+  press_nothing(second)
+  expect buttons(first) == ["Back to the menu"] and first.is_visible(too_late)
+  expect buttons(second) == ["Back to the menu", "Try tonight again"]
+}
+
+test "another tab's first try doesn't count as the second, unless it's started again" {
+  set_time_limit(120s)
+  (way, heading, box) = each(
+    ("Carry on", "This one didn't count", "₹700"),
+    ("Start the evening again", "A soggy sort of evening", "₹250"),
+  )
+  first = open_evening(week_after([1000]))
+  second = open_another_tab()
+  carry_on(second)
+  second.click("Open the stall")
+  second.press("p")
+  wait_for_summary(first)
+  say_yes(first)
+  second.click(way)
+  wait_for_summary(second)
+  expect second.texts(css("h1")) == [heading] and buttons(second)[1..] == ["Menu"]
+  expect tonight(first)[1] == box and first.is_visible(used)
+}
+
+test "if the browser can't save, there's still just one second try in that tab" {
+  set_time_limit(120s)
+  tab = open_evening(week_after([1000]))
+  tab.set_storage_full(true)
+  wait_for_summary(tab)
+  say_yes(tab)
+  expect tonight(tab) == ["Wednesday", "₹700", "₹450"] and tab.is_visible(used)
+  press_nothing(tab)
+  expect box_now(tab) == "₹250" and buttons(tab) == ["On to Thursday", "Menu"]
 }
