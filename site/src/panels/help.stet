@@ -107,9 +107,16 @@ view WeekRules() {
       " dotted line is higher too."
     </li>
     <li>
+      <b>"One second try"</b>
+      " comes with each week. “Try tonight again”, on an evening's summary, takes that evening back,"
+      " even if it lost the week. The box is as it was, people forget it, and you return to the shop"
+      " and the same crowd. The second try stands even if it's worse. Leaving the summary accepts the"
+      " evening, and keeps the second try for later. A finished week can't be taken back."
+    </li>
+    <li>
       <b>"Your week is saved"</b>
-      " as it starts, at each purchase and as each evening closes. An evening that you don't finish"
-      " counts for nothing, and comes again with the same crowd."
+      " as it starts, at each purchase, as each evening closes and when you take one back. An evening"
+      " that you don't finish counts for nothing, and comes again with the same crowd."
     </li>
   </ul>
 }

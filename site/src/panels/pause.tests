@@ -250,6 +250,8 @@ test "the help explains the week, with its figures" {
     "₹50 for each star",
     "Tuesday ₹300, Wednesday ₹450, Thursday ₹600, Friday ₹750, Diwali ₹900",
     "add ₹5 to the tip",
+    "“Try tonight again”, on an evening's summary, takes that evening back",
+    "The second try stands even if it's worse",
     "a mark 10 higher",
   ] {
     expect tab.has_text(css(".week-rules"), words)
