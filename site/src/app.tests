@@ -3,8 +3,10 @@ import test_tabs { BrowserTab, css, open_blank_tab, wait }
 import ./playing { open_muted }
 import ./rules/people { Person }
 import ./rules/plate { Farewell }
-import ./rules/week { week_after }
-import ./weeks { open_shop, open_with, tonight, wait_for_summary, wednesday_after }
+import ./rules/week { old_save, week_after }
+import ./weeks {
+  buttons, open_evening, open_shop, open_with, tonight, wait_for_summary, wednesday_after,
+}
 
 with test_tabs
 
@@ -61,19 +63,67 @@ test "the whole shop is in view, even when everyone is a regular or a doubter" {
     tab.resize(width, height)
     expect is_in_view(tab, ".shop > *, .shop button", width, height)
     expect not tab.overflows_horizontally(css(".shop, .tonight, .wares li, .actions"))
+    note = tab.bounding_box(css(".second-try"))
+    expect not tab.bounding_boxes(css(".tonight > *")).any(box => box.overlaps(note))
   }
+}
+
+// The cash box and the buttons are inside the summary's edges, and clear of the note of more bills.
+fn shows_the_choice(tab: BrowserTab, width: Int, height: Int) -> Bool {
+  parts = ".cash-box, .summary .actions button, .too-late"
+  (summary, note) = (tab.bounding_box(css(".summary")), tab.bounding_box(css(".more")))
+  is_in_view(tab, parts, width, height)
+    and not tab.overflows_horizontally(css(".summary, .cash-box, .summary .actions"))
+    and tab.bounding_boxes(css(parts)).all(
+      box => summary.y <= box.y <= summary.y + summary.height - box.height
+        and not box.overlaps(note)
+    )
+}
+
+test "a week's summary shows its box and its buttons without scrolling, however the evening ended" {
+  set_time_limit(120s)
+  (week, heading) = each(
+    (week_after([2000]), "A soggy sort of evening"),
+    (week_after([712]), "The week is lost"),
+    (week_after([5000, 0, 0, 0]), "The week is finished"),
+    (week_after([1000]), "This one didn't count"),
+  )
+  tab = open_evening(week)
+  another = json.encode(week_after([900, 0], number: 9))
+  if heading == "This one didn't count" { tab.store(:local, "week", another) }
+  wait_for_summary(tab)
+  expect tab.texts(css("h1")) == [heading]
+  for has_changed in [false, true] {
+    // This ends any offer, and the summary says so.
+    if has_changed {
+      tab.store(:local, "week", json.encode(week_after([1000], number: 9)))
+    }
+
+    for (width, height) in [
+      (360, 640), (640, 360), (640, 479), (640, 480), (800, 360), (991, 639), (991, 640),
+      (992, 360), (992, 480), (1280, 640),
+    ] {
+      tab.resize(width, height)
+      expect shows_the_choice(tab, width, height)
+    }
+  }
+}
+
+fn open_on_phone(saved: Str, width: Int, height: Int) -> BrowserTab {
+  tab = open_blank_tab()
+  tab.add_touch_screen()
+  tab.resize(width, height)
+  tab.store(:local, "muted", "true")
+  tab.store(:local, "week", saved)
+  tab.visit("/")
+  tab.set_frame_rate(10)
+  tab
 }
 
 test "a week can be played by touch on a phone, whichever way it's held" {
   set_time_limit(120s)
   (width, height) = each((360, 640), (640, 360))
-  tab = open_blank_tab()
-  tab.add_touch_screen()
-  tab.resize(width, height)
-  tab.store(:local, "muted", "true")
-  tab.store(:local, "week", json.encode(week_after([1000])))
-  tab.visit("/")
-  tab.set_frame_rate(10)
+  tab = open_on_phone(json.encode(week_after([1000])), width, height)
   tab.tap("New week")
   expect is_in_view(tab, "dialog, dialog button", width, height)
   for button in ["Keep it", "Carry on with Wednesday", "Buy Radio, ₹150", "Open the stall"] {
@@ -85,13 +135,31 @@ test "a week can be played by touch on a phone, whichever way it's held" {
   wait(1s)
   tab.finger_up()
   wait_for_summary(tab)
-  expect not tab.overflows_horizontally(css(".summary, .cash-box"))
-  if height == 640 {
-    expect is_in_view(tab, ".cash-box, .summary .actions", width, height)
-  }
-
+  expect shows_the_choice(tab, width, height)
   tab.tap("On to Thursday")
   expect tonight(tab) == ["Thursday", "₹105", "₹600"]
+}
+
+test "an old save's Thursday shows its choice on a phone, and can be tried again by touch" {
+  set_time_limit(120s)
+  (width, height) = each((360, 640), (640, 360))
+  tab = open_on_phone(old_save, width, height)
+  tab.tap("Carry on with Thursday")
+  wait(1s)
+  tab.tap("Open the stall")
+  wait_for_summary(tab)
+  expect tab.texts(css(".cash-box .total > *")) == ["In the box now", "₹212"]
+  expect buttons(tab) == ["On to Friday", "Try tonight again", "Menu"]
+  expect shows_the_choice(tab, width, height)
+  for answer in ["No, keep this one", "Yes, try again"] {
+    wait(1s)
+    tab.tap("Try tonight again")
+    wait(1s)
+    expect is_in_view(tab, "dialog, dialog button", width, height)
+    tab.tap(answer)
+  }
+
+  expect tonight(tab) == ["Thursday", "₹812", "₹600"]
 }
 
 fn tab_to_and_press(tab: BrowserTab, button: Str) {
@@ -121,6 +189,25 @@ test "a week can be played by the keyboard alone" {
 
   for button in ["New week", "Replace it"] { tab_to_and_press(tab, button) }
   expect tonight(tab) == ["Tuesday", "₹0", "₹300"]
+}
+
+test "an evening can be tried again by the keyboard alone, but not by a key that's held down" {
+  set_time_limit(120s)
+  tab = open_evening(week_after([1000]))
+  wait_for_summary(tab)
+  tab_to_and_press(tab, "Try tonight again")
+  expect tab.is_focused("No, keep this one")
+  tab.press("space")
+  expect tab.is_focused("Try tonight again")
+  tab.key_down("enter")
+  tab.key_repeat("enter")
+  tab.key_up("enter")
+  tab.press("?")
+  expect tab.texts(css("dialog h2")) == ["How to play"]
+  tab.press("escape")
+  expect tab.texts(css("dialog h2")) == ["Use your second try?"]
+  tab_to_and_press(tab, "Yes, try again")
+  expect tonight(tab) == ["Wednesday", "₹700", "₹450"] and tab.is_focused(css("h1"))
 }
 
 test "a double click that opens the shop buys nothing" {

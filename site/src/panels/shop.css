@@ -70,8 +70,18 @@ h1 { font-size: 1.7rem; font-weight: 700; line-height: 1.1; outline: none; }
   .shop { gap: 0.3rem; padding: 0.4rem 1rem; }
 }
 
+/* This is the shortest window that has one column. */
+@media (30rem < height <= 32rem) {
+  .wares { gap: 0.2rem; }
+  .wares li { padding-block: 0.05rem; padding-right: 0.05rem; }
+}
+
 /* On a phone that's held sideways, what's for sale is beside the people. */
 @media (min-width: 35rem) and (max-height: 30rem) {
   .shop { grid-template-columns: minmax(0, 1fr) 19rem; column-gap: 1rem; }
-  .tonight, .shop > :global(.targets), .actions { grid-column: 1 / -1; }
+  .tonight, .second-try, .shop > :global(.targets), .actions { grid-column: 1 / -1; }
+
+  /* There's no height to spare, so this goes between the evening's name and the money. */
+  .tonight, .second-try { grid-row: 1; }
+  .second-try { place-self: end center; margin-bottom: 0.3rem; }
 }

@@ -69,4 +69,19 @@ h1 { margin: 0.4rem 0 0.6rem; font-size: 1.9rem; font-weight: 700; outline: none
   .summary :global(.ledger), .more, .lid { grid-area: 1 / 2; }
 }
 
+/* A week's summary tightens in a short window, to keep its box and its buttons in view. */
+@media (height < 40rem) {
+  .of-week { padding-top: 0.7rem; }
+  .of-week .result { gap: 0.5rem; }
+  .of-week header { display: grid; grid-template-columns: 1fr auto; align-items: center; font-size: 1.5rem; text-align: left; }
+  .of-week header p { grid-column: 1 / -1; }
+  .of-week h1 { margin: 0; font-size: 1.4rem; }
+  .of-week :global(.cash-box) { padding-block: 0.3rem; line-height: 1.3; }
+}
+
+/* On a phone that's held sideways, the shells and the tips go below the buttons. */
+@media (height < 30rem) {
+  .of-week :is(header, .way-on, .too-late), .of-week :global(.cash-box) { order: -1; }
+}
+
 @keyframes appear { from { opacity: 0; } }

@@ -43,7 +43,7 @@ pub view Summary(stall: Stall) {
   live stars = Score.of(stall).stars(stall.evening)
   live week_news = if game.week is none { none } else { news(game.reckoning?.outcome) }
 
-  <section class="summary">
+  <section class="summary" class.of-week={game.week is not none}>
     <div class="result">
       <header>
         <p>{game.title}</p>
