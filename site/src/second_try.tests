@@ -1,7 +1,7 @@
 // A week's second try, on the page. The ticket's exact takings are in rules/saved_week.tests.
 import json
 import test_tabs { BrowserTab, css, open_tab, wait }
-import ./playing { open_muted }
+import ./playing { open_muted, take_advised_turn }
 import ./rules/week { go_on, old_save, week_after }
 import ./weeks {
   buttons, carry_on, open_evening, open_shop, remembered, sell_one_shell, tonight, wait_for_summary,
@@ -132,6 +132,19 @@ test "leaving the summary accepts the evening, and keeps the second try for late
 
   // Being asked isn't saying yes.
   if way == "Menu" { tab.click("Try tonight again") }
+  tab.reload()
+  expect week_buttons(tab) == ["Start a week"]
+}
+
+test "a second try that's kept after a good Tuesday is offered when Wednesday loses the week" {
+  set_time_limit(120s)
+  tab = open_evening(week_after([]))
+  while tab.count(css(".hold")) > 0 { take_advised_turn(tab) }
+  tab.click("On to Wednesday")
+  expect tab.is_visible(still_there)
+  for button in ["Buy Big ladle, ₹300", "Buy Radio, ₹150"] { tab.click(button) }
+  press_nothing(tab)
+  expect buttons(tab) == ["Back to the menu", "Try tonight again"]
   tab.reload()
   expect week_buttons(tab) == ["Start a week"]
 }
