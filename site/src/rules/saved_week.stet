@@ -138,11 +138,7 @@ fn settle(edit saved: Week?, opened: Week, earnings: Earnings, bills: [Bill]) ->
 
 // The offer stands only while the saved week is as the evening left it. Another tab may have spent
 // the takings since, played on or started a new week.
-pub fn SecondTry.stands(self, saved: Week?) -> Bool {
-  claim result == (saved == @left)
-
-  saved == @left
-}
+pub fn SecondTry.stands(self, saved: Week?) -> Bool { saved == @left }
 
 // Puts the week back as the evening found it. Returns false if the offer no longer stands.
 pub fn take_back(edit saved: Week?, offer: SecondTry) -> Bool {
