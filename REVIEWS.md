@@ -34,3 +34,46 @@ I played the built page in Chromium, by mouse, keyboard and emulated touch. No r
 - The box and the buttons of a paid, a lost and a finished week's summary, at 105 sizes of window.
 - Storage that's full or blocked, damaged records, sorting the bills, and the help over a pause.
 - Two tabs that buy in the same millisecond. One purchase is lost and isn't charged for, as README.md says.
+
+## 2027-01-09, a second look, of commit 52f9372
+
+The code is the same as above, so those two bugs are still open. This time I looked at the pause, the sound, single evenings, the menu and the browser's own settings. I played the released page in Chromium, with emulated touch and no real phone.
+
+### Bugs, worst first
+
+None of these costs a saved week, a record or money that's in the box.
+
+**1. A finger that's filling a shell as the game pauses presses a button of the pause, and can throw the evening away.** It's like bug 1 above, but on another screen.
+
+- *Input.* On a 1280 × 800 touch screen with a keyboard, play a week's evening until about 8:40 pm. Put a finger on the scene at (640, 530) to fill a shell. Press P within a second, and then lift the finger.
+- *Right answer.* The game stays paused. README.md says that pausing puts the shell down, and this press began before there was a dialog.
+- *What happened.* Lifting the finger pressed "Give up for tonight". The menu came up, and the evening was gone.
+- *Also seen.* At 390 × 844, a finger at (195, 552) does the same. One that's a button higher presses "Start the evening again", and the clock goes back to 7:00. Both also happened when I sent the window a `blur` event in place of P.
+
+**2. Pause and Mute do nothing while another finger is filling a shell.**
+
+- *Input.* On a 390 × 844 touch screen, open the stall at `?crowd=1`. Hold the big button with one finger, and 0.4 seconds later tap Pause with another. Keep the first finger down.
+- *Right answer.* The game pauses and the shell is put down, as README.md says. A phone has no P to do it with.
+- *What happened.* Play went on and the shell burst, which breaks the round. A tap on Mute was ignored in the same way. Both buttons work when no other finger is down.
+
+**3. A tab that's unmuted from another tab shows the sound as on, and stays silent.** This one is small.
+
+- *Input.* Mute the game and reload. Open the stall and pause. Press M in a second tab, go back to the first, carry on and serve a shell.
+- *Right answer.* There's sound, since this tab's own button now shows that it's on. A tab that was never muted started 7 notes for the same play.
+- *What happened.* No note started, even after "Start the evening again" or "Play again". The sound came back after pressing M twice, or opening the stall from the menu.
+
+### For the owner to decide
+
+- **Should "Give up for tonight" and "Start the evening again" ask first?** One press drops the evening, however far it has got. The pause can open by itself, in the middle of a scene where the player presses anywhere.
+- **May "Replace it" appear under "New week"?** On a sideways phone it covers the top 10 pixels of where that button was. At 844 × 390, taps at (500, 275) and (503, 273), about 0.6 seconds apart, replaced a week that had ₹812. A quicker double tap is ignored, as it should be.
+- **Should a phone's layout hold with larger text?** With the browser's font at 24 pixels, at 390 × 844, the third goal is cut off during play, and the menu and the shop scroll sideways. The shop does at 320 pixels wide too, with the usual font. README.md promises neither.
+
+### Tried, and found right
+
+- Nine single evenings, three of each, at three levels of filling. Each bill was ₹5 a shell, the bills and tips made the takings, each record kept its own best, and the saved week didn't change.
+- 3,722 random steps in two tabs, with keys, dialogs, reloads and five second tries. The box always added up, no second try came back, and the page raised no error.
+- A whole week at 360 × 640 and at 640 × 360 on a touch screen, whose text is larger. The shop fitted with 23 regulars. A paid, a lost and an uncounted summary showed their box and buttons at ten sizes, also after another tab had changed the week.
+- Going Back to a shop that's out of date, or to an evening in mid-pour. A summary in a frozen tab, while another tab buys something. A second try whose save is refused, and then a purchase that's saved.
+- A whole Diwali by touch in real time, with the processor slowed four times.
+- A double click on Pause, Space after a click on the scene or on Mute, letting go outside the window, and odd values of `?crowd=`.
+- The menu and play, by eye, in high contrast with reduced motion.
