@@ -1,11 +1,11 @@
 import json
-import test_tabs { BrowserTab, css, open_blank_tab, wait }
+import test_tabs { BrowserTab, css, wait }
 import ./playing { open_muted }
 import ./rules/people { Person }
 import ./rules/plate { Farewell }
 import ./rules/week { old_save, week_after }
 import ./weeks {
-  buttons, open_evening, open_shop, open_with, tonight, wait_for_summary, wednesday_after,
+  buttons, open_evening, open_on_phone, open_shop, open_with, tonight, wait_for_summary, wednesday_after,
 }
 
 with test_tabs
@@ -107,17 +107,6 @@ test "a week's summary shows its box and its buttons without scrolling, however 
       expect shows_the_choice(tab, width, height)
     }
   }
-}
-
-fn open_on_phone(saved: Str, width: Int, height: Int) -> BrowserTab {
-  tab = open_blank_tab()
-  tab.add_touch_screen()
-  tab.resize(width, height)
-  tab.store(:local, "muted", "true")
-  tab.store(:local, "week", saved)
-  tab.visit("/")
-  tab.set_frame_rate(10)
-  tab
 }
 
 test "a week can be played by touch on a phone, whichever way it's held" {

@@ -23,6 +23,18 @@ pub fn open_with(week: Week, address: Str = "/") -> BrowserTab {
   tab
 }
 
+// The same on a touch screen. A single evening, or a new week, has crowd 1.
+pub fn open_on_phone(saved: Str?, width: Int, height: Int) -> BrowserTab {
+  tab = open_blank_tab()
+  tab.add_touch_screen()
+  tab.resize(width, height)
+  tab.store(:local, "muted", "true")
+  tab.store(:local, "week", saved)
+  tab.visit("/?crowd=1")
+  tab.set_frame_rate(10)
+  tab
+}
+
 pub fn carry_on(tab: BrowserTab) { tab.click(css(".carry-on")) }
 
 pub fn open_shop(week: Week) -> BrowserTab {

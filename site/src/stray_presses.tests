@@ -1,0 +1,149 @@
+// Presses that were meant for what was there before a summary, the pause or a question.
+import json
+import test_tabs { BrowserTab, css, role, wait }
+import ./rules/week { old_save, week_after }
+import ./weeks { buttons, carry_on, open_on_phone, tonight, week_buttons }
+
+with test_tabs
+
+type Pointer = finger | mouse
+
+// In pixels from the window's top left corner.
+type Point = (F64, F64)
+
+fn put_down(tab: BrowserTab, pointer: Pointer, at: Point) {
+  front = css(if tab.count(css("dialog")) > 0 { "dialog" } else { "main" })
+  corner = tab.bounding_box(front)
+  (x, y) = (at.0 - corner.x, at.1 - corner.y)
+  if pointer == :finger { return tab.finger_down(front, x, y) }
+  tab.point_at(front, x, y)
+  tab.pointer_down()
+}
+
+fn lift(tab: BrowserTab, pointer: Pointer) {
+  if pointer == :finger { tab.finger_up() } else { tab.pointer_up() }
+}
+
+fn tap_at(tab: BrowserTab, pointer: Pointer, at: Point) {
+  put_down(tab, pointer, at)
+  lift(tab, pointer)
+}
+
+fn middles(tab: BrowserTab, target: Str) -> List<Point> {
+  tab.bounding_boxes(target).map(box => (box.x + box.width / 2.0, box.y + box.height / 2.0))
+}
+
+fn wednesday() -> Text { json.encode(week_after([1557])) }
+
+// Opens the stall, and presses nothing until a tenth of a second before it closes.
+fn play_to_last_moment(tab: BrowserTab) {
+  wait(1s)
+  tab.click("Open the stall")
+  wait(119_900ms)
+  expect tab.count(css(".summary")) == 0
+}
+
+fn let_it_close(tab: BrowserTab) {
+  wait(100ms)
+  expect tab.count(css(".summary")) == 1
+}
+
+test "a finger that's down as the evening closes doesn't throw a lost week away" {
+  set_time_limit(120s)
+  tab = open_on_phone(none, 360, 640)
+  tab.click("Start a week")
+  play_to_last_moment(tab)
+  put_down(tab, :finger, (100.0, 454.0))
+  let_it_close(tab)
+  wait(each(300ms, 3s))
+  lift(tab, :finger)
+  expect tab.texts(css("h1")) == ["The week is lost"]
+  expect buttons(tab) == ["Back to the menu", "Try tonight again"]
+  wait(700ms)
+  tap_at(tab, :finger, (100.0, 454.0))
+  expect week_buttons(tab) == ["Start a week"]
+}
+
+test "a summary ignores a press that begins in its first second, and takes the next" {
+  set_time_limit(120s)
+  (button, leads_to, pointer, is_held) = each(
+    ("Back to the menu", ".menu", Pointer.finger, false),
+    ("Back to the menu", ".menu", Pointer.mouse, true),
+    ("Play again", ".hold", Pointer.finger, true),
+    ("Play again", ".hold", Pointer.mouse, false),
+    ("On to Thursday", ".shop", Pointer.finger, false),
+    ("On to Thursday", ".shop", Pointer.mouse, true),
+  )
+  tab = open_on_phone(if button == "On to Thursday" { wednesday() } else { none }, 360, 640)
+  if button != "Play again" { tab.click(css(".week-offer button:first-child")) }
+  play_to_last_moment(tab)
+  let_it_close(tab)
+  (at, screen) = (middles(tab, button)[0], tab.screen())
+  for gap in [100ms, 700ms] {
+    wait(gap)
+    tap_at(tab, pointer, at)
+    expect tab.screen() == screen
+  }
+
+  if is_held {
+    put_down(tab, pointer, at)
+    wait(700ms)
+    lift(tab, pointer)
+    expect tab.screen() == screen
+  } else {
+    wait(400ms)
+  }
+
+  tap_at(tab, pointer, at)
+  expect tab.count(css(".summary")) == 0 and tab.count(css(leads_to)) == 1
+}
+
+test "a finger that's filling a shell as the game pauses doesn't give the evening up" {
+  set_time_limit(120s)
+  (loses_focus, held_for) = (each(false, true), each(200ms, 3s))
+  tab = open_on_phone(wednesday(), 390, 844)
+  carry_on(tab)
+  wait(1s)
+  tab.click("Open the stall")
+  wait(2s)
+  put_down(tab, :finger, (195.0, 552.0))
+  wait(400ms)
+  tab.press(if loses_focus { "shift+tab" } else { "p" })
+  wait(held_for)
+  lift(tab, :finger)
+  wait(1s)
+  expect tab.texts(css("dialog h2")) == ["Chai break"] and tab.texts(role(:timer)) == ["7:02 pm"]
+}
+
+test "a slow second tap doesn't spend the second try" {
+  set_time_limit(120s)
+  tab = open_on_phone(wednesday(), 360, 640)
+  carry_on(tab)
+  play_to_last_moment(tab)
+  let_it_close(tab)
+  wait(2s)
+  for _ in 0..2 {
+    tap_at(tab, :finger, (258.0, 410.0))
+    expect tab.texts(css("dialog h2")) == ["Use your second try?"]
+    wait(600ms)
+  }
+
+  saved = json.decode<week.Week>(tab.stored(:local, "week") else panic("the week is saved"))
+  expect (saved.day(), saved.box, saved.has_used_second_try) == (:thursday, 807, false)
+  tab.tap("Yes, try again")
+  expect tonight(tab) == ["Wednesday", "₹1,257", "₹450"]
+}
+
+test "a slow second tap doesn't replace the week" {
+  set_time_limit(120s)
+  tab = open_on_phone(old_save, 844, 390)
+  tap_at(tab, :finger, (500.0, 275.0))
+  wait(600ms)
+  tap_at(tab, :finger, (503.0, 273.0))
+  expect tab.texts(css("dialog h2")) == ["Replace your week?"]
+  wait(1s)
+  tab.tap("Keep it")
+  wait(1s)
+  tab.tap("Carry on with Thursday")
+  expect tonight(tab) == ["Thursday", "₹812", "₹600"]
+}
