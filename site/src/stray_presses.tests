@@ -147,3 +147,98 @@ test "a slow second tap doesn't replace the week" {
   tab.tap("Carry on with Thursday")
   expect tonight(tab) == ["Thursday", "₹812", "₹600"]
 }
+
+// What a press could change: all that shows, the saved week, and the button that a key would press.
+fn state_of(tab: BrowserTab) -> (Text, Text?, List<Text>) {
+  (tab.screen(), tab.stored(:local, "week"), tab.texts(css(":focus")))
+}
+
+// When a press begins, in milliseconds after its dialog appears, and how long it lasts.
+const early_presses = [(-300, 400), (-300, 5000), (0, 0), (600, 50), (990, 0), (990, 5000)]
+
+// Tries each early press on each of a dialog's buttons, and outside it. `show` opens it by a key.
+fn try_early_presses(tab: BrowserTab, pointer: Pointer, show: fn()) {
+  show()
+  spots = middles(tab, css("dialog button")) + [(3.0, 3.0)]
+  for at in spots {
+    for (begins, lasts) in early_presses {
+      tab.press("escape")
+      if begins < 0 {
+        put_down(tab, pointer, at)
+        wait(Duration.from_ms(-begins))
+      }
+
+      show()
+      before = state_of(tab)
+      if begins >= 0 {
+        wait(Duration.from_ms(begins))
+        put_down(tab, pointer, at)
+      }
+
+      wait(Duration.from_ms(lasts + min(begins, 0)))
+      lift(tab, pointer)
+      expect tab.count(css("dialog")) == 1 and state_of(tab) == before
+    }
+  }
+}
+
+test "no early press chooses anything on the pause, wherever it is and however long it's held" {
+  set_time_limit(120s)
+  tab = open_on_phone(none, 390, 844)
+  tab.click("Open the stall")
+  try_early_presses(tab, each(Pointer.all), () => tab.press("p"))
+}
+
+test "nor on the question before a new week" {
+  set_time_limit(120s)
+  tab = open_on_phone(old_save, 844, 390)
+  try_early_presses(tab, each(Pointer.all), () => tab.press_in("New week", "enter"))
+}
+
+test "nor on any button of a summary, or of its question" {
+  set_time_limit(120s)
+  is_week = each(true, false)
+  tab = open_on_phone(wednesday(), 1280, 800)
+  if is_week { carry_on(tab) }
+  play_to_last_moment(tab)
+  let_it_close(tab)
+  before = state_of(tab)
+
+  // These include the headings that sort the bills.
+  spots = middles(tab, css(".summary button"))
+  expect spots.size == if is_week { 9 } else { 8 }
+  for gap in [0ms, 990ms] {
+    wait(gap)
+    for pointer in Pointer.all {
+      for at in spots {
+        tap_at(tab, pointer, at)
+        expect state_of(tab) == before
+      }
+    }
+  }
+
+  if not is_week { return }
+  for pointer in Pointer.all {
+    try_early_presses(tab, pointer, () => tab.press_in("Try tonight again", "enter"))
+    tab.press("escape")
+  }
+}
+
+test "a press that begins just after the first second works, even straight after an early one" {
+  set_time_limit(120s)
+  (pointer, is_outside) = (each(Pointer.all), each(false, true))
+  tab = open_on_phone(none, 390, 844)
+  tab.click("Open the stall")
+  for lasts in [0ms, 3s] {
+    tab.press("p")
+    at = if is_outside { (3.0, 3.0) } else { middles(tab, "Carry on")[0] }
+    wait(990ms)
+    tap_at(tab, pointer, at)
+    wait(20ms)
+    expect tab.is_visible("Chai break")
+    put_down(tab, pointer, at)
+    wait(lasts)
+    lift(tab, pointer)
+    expect not tab.is_visible("Chai break")
+  }
+}
