@@ -10,6 +10,7 @@ import ./panels/shop { Shop }
 import ./panels/sides { Bills, Goals }
 import ./panels/summary { Summary }
 import ./panels/top_bar { TopBar }
+import ./presses
 import ./scene/preview { preview, unopened }
 import ./scene/scene { Scene }
 import ./sound
@@ -37,7 +38,12 @@ fn key_down(event: KeyEvent) {
 }
 
 view Page() {
-  <main class="street" on.keydown={key_down(event)} on.keyup={controls.key_up(event)}>
+  <main
+    class="street"
+    on.keydown={key_down(event)}
+    on.keyup={controls.key_up(event)}
+    on.pointerdown={presses.pointer_down(event)}
+  >
     <controls.HoldArea>
       if game.is_at_stall {
         <Scene stall={game.stall}/>

@@ -5,7 +5,8 @@ import ./rules/people { Person }
 import ./rules/plate { Farewell }
 import ./rules/week { old_save, week_after }
 import ./weeks {
-  buttons, open_evening, open_on_phone, open_shop, open_with, tonight, wait_for_summary, wednesday_after,
+  buttons, open_evening, open_on_phone, open_shop, open_with, tonight, wait_for_summary,
+  wednesday_after,
 }
 
 with test_tabs

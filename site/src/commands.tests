@@ -1,5 +1,5 @@
 import test_tabs { BrowserTab, css, open_tab, role, wait }
-import ./playing { open_muted }
+import ./playing { click_when_ready, open_muted }
 
 with test_tabs
 
@@ -11,7 +11,7 @@ test "M works while the help is open, and P doesn't" {
   wait(5s)
   expect tab.texts(css("dialog h2")) == ["How to play"] and tab.texts(role(:timer)) == ["7:01 pm"]
   tab.click("Close")
-  tab.click("Carry on")
+  click_when_ready(tab, "Carry on")
   expect tab.is_visible("Unmute")
 }
 

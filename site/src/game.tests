@@ -1,5 +1,5 @@
 import test_tabs { BrowserTab, becomes_true, css, role, wait }
-import ./playing { hold, open_muted }
+import ./playing { click_when_ready, hold, open_muted }
 
 with test_tabs
 
@@ -64,7 +64,7 @@ fn two_crowds(address: Str) -> List<List<Text>> {
   wait(5s)
   first = tab.texts(css(".tag text"))
   tab.press("p")
-  tab.click("Start the evening again")
+  click_when_ready(tab, "Start the evening again")
   wait(5s)
   [first, tab.texts(css(".tag text"))]
 }

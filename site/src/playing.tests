@@ -19,6 +19,12 @@ pub fn open_stall() -> BrowserTab {
   tab
 }
 
+// Clicks a button of a summary, the pause or a question, which takes no click in its first second.
+pub fn click_when_ready(tab: BrowserTab, button: Str) {
+  wait(1s)
+  tab.click(button)
+}
+
 pub fn hold(tab: BrowserTab, time: Duration) {
   tab.key_down("space")
   wait(time)

@@ -1,7 +1,7 @@
 // A week's second try, on the page. The ticket's exact takings are in rules/saved_week.tests.
 import json
 import test_tabs { BrowserTab, css, open_tab, wait }
-import ./playing { open_muted, take_advised_turn }
+import ./playing { click_when_ready, open_muted, take_advised_turn }
 import ./rules/week { go_on, old_save, week_after }
 import ./weeks {
   buttons, carry_on, open_evening, open_shop, remembered, sell_one_shell, tonight, wait_for_summary,
@@ -15,7 +15,7 @@ const used = "This week's second try has been used."
 
 fn say_yes(tab: BrowserTab) {
   tab.click("Try tonight again")
-  tab.click("Yes, try again")
+  click_when_ready(tab, "Yes, try again")
 }
 
 fn press_nothing(tab: BrowserTab) {
@@ -58,7 +58,7 @@ test "no changes nothing, and after yes a worse evening stands and nothing more 
   for is_escape in [true, false] {
     tab.click("Try tonight again")
     expect tab.has_text(css("dialog"), "it stands even if it's worse")
-    if is_escape { tab.press("escape") } else { tab.click("No, keep this one") }
+    if is_escape { tab.press("escape") } else { click_when_ready(tab, "No, keep this one") }
     expect tab.stored(:local, "week") == saved and tab.screen() == screen
   }
 
@@ -105,7 +105,7 @@ test "reloading, giving up or restarting brings back neither the first try nor t
   sell_one_shell(tab)
   say_yes(tab)
   for way in ["reload", "Give up for tonight"] {
-    if way == "reload" { tab.reload() } else { tab.click(way) }
+    if way == "reload" { tab.reload() } else { click_when_ready(tab, way) }
     tab.set_frame_rate(10)
     tab.click("Carry on with Wednesday")
     expect tonight(tab) == ["Wednesday", "₹412", "₹450"] and tab.is_visible(used)
@@ -113,7 +113,7 @@ test "reloading, giving up or restarting brings back neither the first try nor t
     tab.press("p")
   }
 
-  tab.click("Start the evening again")
+  click_when_ready(tab, "Start the evening again")
   wait_for_summary(tab)
   expect box_now(tab) == "₹412" and buttons(tab) == ["Back to the menu"]
 }
@@ -140,7 +140,7 @@ test "a second try that's kept after a good Tuesday is offered when Wednesday lo
   set_time_limit(120s)
   tab = open_evening(week_after([]))
   while tab.count(css(".hold")) > 0 { take_advised_turn(tab) }
-  tab.click("On to Wednesday")
+  click_when_ready(tab, "On to Wednesday")
   expect tab.is_visible(still_there)
   for button in ["Buy Big ladle, ₹300", "Buy Radio, ₹150"] { tab.click(button) }
   press_nothing(tab)
@@ -249,7 +249,7 @@ test "another tab's first try doesn't count as the second, unless it's started a
   second.press("p")
   wait_for_summary(first)
   say_yes(first)
-  second.click(way)
+  click_when_ready(second, way)
   wait_for_summary(second)
   expect second.texts(css("h1")) == [heading] and buttons(second)[1..] == ["Menu"]
   expect tonight(first)[1] == box and first.is_visible(used)

@@ -1,6 +1,6 @@
 import json
 import test_tabs { css, wait }
-import ./playing { hold, open_muted }
+import ./playing { click_when_ready, hold, open_muted }
 import ./rules/week { week_after }
 import ./weeks { open_evening, open_shop, open_with, tonight, wait_for_summary, week_buttons }
 
@@ -53,7 +53,7 @@ test "an evening that's restarted, given up or cut off counts for nothing, and c
   wait(20s)
   expect tab.texts(css(".takings dd")) == ["₹5"]
   tab.press("p")
-  if way == "reload" { tab.reload() } else { tab.click(way) }
+  if way == "reload" { tab.reload() } else { click_when_ready(tab, way) }
   if way != "Start the evening again" {
     tab.click("Carry on with Wednesday")
     expect tonight(tab) == ["Wednesday", "₹412", "₹450"]
@@ -77,7 +77,7 @@ test "the menu asks before a new week replaces the saved one" {
   tab.click("New week")
   tab.press("m")
   expect tab.stored(:local, "muted") == "false"
-  tab.click("Replace it")
+  click_when_ready(tab, "Replace it")
   expect tab.is_visible("Week 9 · evening 1 of 5") and tonight(tab) == ["Tuesday", "₹0", "₹300"]
 }
 
@@ -117,7 +117,7 @@ test "a single evening leaves the saved week as it was" {
   tab = open_evening(week_after([712]))
   before = tab.stored(:local, "week")
   tab.press("p")
-  tab.click("Give up for tonight")
+  click_when_ready(tab, "Give up for tonight")
   tab.click("Open the stall")
   wait_for_summary(tab)
   expect tab.is_visible("Quiet Tuesday") and tab.is_visible("Play again")

@@ -67,9 +67,10 @@ pub fn sell_one_shell(tab: BrowserTab) {
   wait_for_summary(tab)
 }
 
+// Waits out its first second too, so that its buttons can be clicked.
 pub fn wait_for_summary(tab: BrowserTab) {
   for _ in 0..30 {
-    if tab.count(css(".summary")) > 0 { return }
+    if tab.count(css(".summary")) > 0 { return wait(1s) }
     wait(5s)
   }
 

@@ -1,6 +1,6 @@
 import json
 import test_tabs { BrowserTab, css, open_tab, wait }
-import ../playing { hold, numbers, open_muted, take_advised_turn }
+import ../playing { click_when_ready, hold, numbers, open_muted, take_advised_turn }
 import ../rules/week { week_after }
 import ../weeks {
   buttons, carry_on, open_evening, remembered, sell_one_shell, tonight, wait_for_summary,
@@ -52,7 +52,7 @@ test "a good Tuesday puts its takings and its stars in the box, and leads on to 
   expect tab.texts(css(".summary header p, h1")) == ["Tuesday", "The best stall in town"]
   expect buttons(tab) == ["On to Wednesday", "Try tonight again", "Menu"]
   regulars = tab.texts(css("tbody tr")).filter(row => row.ends_with("full") or row.ends_with("end"))
-  tab.click("On to Wednesday")
+  click_when_ready(tab, "On to Wednesday")
   expect regulars.size > 5
   expect remembered(tab)[0] == regulars.map(row => row.cut(' ').0).sorted().join(", ")
   expect tonight(tab) == ["Wednesday", left, "₹450"]
@@ -113,7 +113,7 @@ test "an evening doesn't count for a new week that has the same number" {
   first.click("Open the stall")
   second = open_tab("/?crowd=1")
   second.click("New week")
-  second.click("Replace it")
+  click_when_ready(second, "Replace it")
   before = second.stored(:local, "week")
   wait_for_summary(first)
   expect first.has_text(css(".cash-box"), "This evening didn't count")

@@ -1,5 +1,5 @@
 import test_tabs { becomes_true, css, open_blank_tab, open_tab, role, wait }
-import ../playing { eaten_by, hold, open_stall, whose_turn }
+import ../playing { click_when_ready, eaten_by, hold, open_stall, whose_turn }
 
 with test_tabs
 
@@ -8,7 +8,7 @@ test "nothing moves during a pause, and the evening goes on from where it was" {
   wait(2s)
   tab.click("Pause")
   wait(60s)
-  tab.click("Carry on")
+  click_when_ready(tab, "Carry on")
   wait(1s)
   expect tab.texts(role(:timer)) == ["7:03 pm"] and whose_turn(tab) == ["Kavya"]
   hold(tab, 800ms)
@@ -19,6 +19,7 @@ test "P pauses and carries on" {
   tab = open_stall()
   tab.press("p")
   expect tab.is_visible("Chai break")
+  wait(200ms)
   tab.press("p")
   expect not tab.is_visible("Chai break")
 }
@@ -39,7 +40,7 @@ test "leaving the tab in the middle of a pour pauses, and serves nobody" {
   tab.show()
   tab.key_up("space")
   expect tab.is_visible("Chai break")
-  tab.click("Carry on")
+  click_when_ready(tab, "Carry on")
   wait(2s)
   expect eaten_by(tab, "kavya") == 0 and tab.count(css(".percent")) + tab.count(css(".bubble")) == 0
 }
@@ -60,7 +61,7 @@ test "losing the focus pauses too, though the window stays in view" {
   expect becomes_true(1s, () => tab.is_visible("Chai break"))
   expect tab.count(css(".percent")) == 0
   tab.key_up("space")
-  tab.click("Carry on")
+  click_when_ready(tab, "Carry on")
   wait(100ms)
   expect whose_turn(tab) == ["Kavya"]
   expect tab.count(css(".dot.eaten, .waiting-shell, .bubble")) == 0
@@ -75,7 +76,7 @@ test "a pause doesn't lose someone who was waiting only for the shell in the han
   wait(800ms)
   tab.press("p")
   tab.key_up("space")
-  tab.click("Carry on")
+  click_when_ready(tab, "Carry on")
   wait(500ms)
   expect whose_turn(tab) == ["Kavya"]
   hold(tab, 800ms)
@@ -97,7 +98,7 @@ test "nor does it lose the next person, who'd have been reached but for the shel
     wait(900ms)
     tab.press("p")
     tab.key_up("space")
-    tab.click("Carry on")
+    click_when_ready(tab, "Carry on")
   }
 
   hold(tab, 1s)
@@ -108,11 +109,11 @@ test "starting again resets the clock, and giving up records nothing" {
   tab = open_stall()
   wait(5s)
   tab.press("p")
-  tab.click("Start the evening again")
+  click_when_ready(tab, "Start the evening again")
   wait(1500ms)
   expect tab.texts(role(:timer)) == ["7:01 pm"]
   tab.press("p")
-  tab.click("Give up for tonight")
+  click_when_ready(tab, "Give up for tonight")
   expect tab.is_visible("Open the stall") and tab.stored(:local, "records") is none
 }
 
@@ -123,7 +124,7 @@ test "asking for help pauses the game, which is still paused afterward" {
   wait(5s)
   tab.click("Close")
   expect tab.is_visible("Chai break")
-  tab.click("Carry on")
+  click_when_ready(tab, "Carry on")
   expect tab.texts(role(:timer)) == ["7:00 pm"]
 }
 
@@ -164,6 +165,7 @@ test "a double click on Carry on skips nobody" {
   tab = open_stall()
   wait(1s)
   tab.press("p")
+  wait(1s)
   tab.double_click("Carry on")
   wait(100ms)
   expect not tab.is_visible("Chai break") and tab.texts(css(".bubble text")) == []
@@ -179,6 +181,7 @@ test "a mouse or a finger can't skip for half a second after a pause, and then i
   tab.click("Open the stall")
   wait(1s)
   tab.press("p")
+  wait(1s)
   if is_touch { tab.tap("Carry on") } else { tab.click("Carry on") }
   wait(Duration.from_ms(gap))
   if is_touch { tab.tap(css(".stage")) } else { tab.click(css(".stage")) }
@@ -190,7 +193,7 @@ test "the mouse can pour straight after a pause, and Space can skip" {
   tab = open_stall()
   wait(2s)
   tab.press("p")
-  tab.click("Carry on")
+  click_when_ready(tab, "Carry on")
   tab.press("space")
   expect whose_turn(tab) == ["Golu"]
   tab.hover(css(".stage"))

@@ -2,23 +2,26 @@
 import widgets/dialog
 import ../commands
 import ../controls
+import ./guard { Guard }
 
 // This isn't `dialog.confirm`, whose dialog wouldn't pass on the shortcuts.
 pub view Question(title: Str, no: Str, yes: Str, children: view(), on.answer: Bool) {
-  <dialog.AlertDialog
-    class="question"
-    aria-label={title}
-    on.close={on.answer(false)}
-    on.keydown={
-      controls.ignore_held_key(event)
-      commands.key_down(event)
-    }
-  >
-    <h2>{title}</h2>
-    <p>children()</p>
-    <div class="buttons">
-      <button class="primary" autofocus on.click={on.answer(false)}>{no}</button>
-      <button on.click={on.answer(true)}>{yes}</button>
-    </div>
-  </dialog.AlertDialog>
+  <Guard>
+    <dialog.AlertDialog
+      class="question"
+      aria-label={title}
+      on.close={on.answer(false)}
+      on.keydown={
+        controls.ignore_held_key(event)
+        commands.key_down(event)
+      }
+    >
+      <h2>{title}</h2>
+      <p>children()</p>
+      <div class="buttons">
+        <button class="primary" autofocus on.click={on.answer(false)}>{no}</button>
+        <button on.click={on.answer(true)}>{yes}</button>
+      </div>
+    </dialog.AlertDialog>
+  </Guard>
 }

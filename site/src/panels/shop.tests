@@ -1,6 +1,6 @@
 import json
 import test_tabs { BrowserTab, css, open_tab, role, wait }
-import ../playing { advice }
+import ../playing { click_when_ready, advice }
 import ../rules/week { week_after }
 import ../weeks { carry_on, open_evening, open_shop, tonight, wait_for_summary }
 
@@ -61,7 +61,7 @@ test "the big ladle fills a shell in 0.9 seconds, but only in its week" {
     expect tab.texts(css(".percent")) == ["100%"] and advice(tab) == ["Release now!"]
     tab.key_up("space")
     tab.press("p")
-    tab.click("Give up for tonight")
+    click_when_ready(tab, "Give up for tonight")
   }
 }
 
@@ -107,7 +107,7 @@ test "an evening that's started again has what another tab has bought for it" {
   carry_on(second)
   second.click(radio)
   expect drawn(first) == [0, 0, 0]
-  first.click("Start the evening again")
+  click_when_ready(first, "Start the evening again")
   expect drawn(first) == [0, 1, 0]
 }
 

@@ -11,6 +11,7 @@ import ../rules/saved_week { Outcome }
 import ../rules/stall { Stall }
 import ../this_week
 import ./cash_box { CashBox }
+import ./guard { Guard }
 import ./ledger { Ledger }
 import ./question { Question }
 import ./round_chart { RoundChart }
@@ -43,42 +44,44 @@ pub view Summary(stall: Stall) {
   live stars = Score.of(stall).stars(stall.evening)
   live week_news = if game.week is none { none } else { news(game.reckoning?.outcome) }
 
-  <section class="summary" class.of-week={game.week is not none}>
-    <div class="result">
-      <header>
-        <p>{game.title}</p>
+  <Guard>
+    <section class="summary" class.of-week={game.week is not none}>
+      <div class="result">
+        <header>
+          <p>{game.title}</p>
 
-        // The focus comes here and not to a button, in case the player is still pressing Space.
-        <h1 tabindex="-1" autofocus>{@week_news else verdict(@stars)}</h1>
-        <Stars count={@stars}/>
-      </header>
-      <Takings stall={stall}/>
-      if game.week is not none {
-        <CashBox reckoning={game.reckoning}/>
-        <WayOn/>
-      }
-      <GoalList score={Score.of(stall)} evening={stall.evening}/>
-      if stall.round.longest > 0 { <RoundChart stall={stall}/> }
-      <p class="lesson">
-        if commonest_mishap(stall.diary) is some(mishap) {
-          {lesson(mishap, mishap_count(stall.diary, mishap))}
-        } else {
-          "One unbroken round, from the first shell to the last. Shabash!"
+          // The focus comes here and not to a button, in case the player is still pressing Space.
+          <h1 tabindex="-1" autofocus>{@week_news else verdict(@stars)}</h1>
+          <Stars count={@stars}/>
+        </header>
+        <Takings stall={stall}/>
+        if game.week is not none {
+          <CashBox reckoning={game.reckoning}/>
+          <WayOn/>
         }
+        <GoalList score={Score.of(stall)} evening={stall.evening}/>
+        if stall.round.longest > 0 { <RoundChart stall={stall}/> }
+        <p class="lesson">
+          if commonest_mishap(stall.diary) is some(mishap) {
+            {lesson(mishap, mishap_count(stall.diary, mishap))}
+          } else {
+            "One unbroken round, from the first shell to the last. Shabash!"
+          }
+        </p>
+        if game.week is none {
+          <div class="actions">
+            <button class="primary" on.click={game.start()}>"Play again"</button>
+            <button on.click={game.show_menu()}>"Choose an evening"</button>
+          </div>
+        }
+      </div>
+      <Ledger bills={stall.circle.bills}/>
+      <p class="more" aria-hidden="true">
+        <Icon name={icons.arrow_down}/>"More bills below, {stall.circle.bills.size} in all"
       </p>
-      if game.week is none {
-        <div class="actions">
-          <button class="primary" on.click={game.start()}>"Play again"</button>
-          <button on.click={game.show_menu()}>"Choose an evening"</button>
-        </div>
-      }
-    </div>
-    <Ledger bills={stall.circle.bills}/>
-    <p class="more" aria-hidden="true">
-      <Icon name={icons.arrow_down}/>"More bills below, {stall.circle.bills.size} in all"
-    </p>
-    <div class="lid"></div>
-  </section>
+      <div class="lid"></div>
+    </section>
+  </Guard>
 }
 
 // How the offer of a second try stands.

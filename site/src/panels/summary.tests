@@ -1,5 +1,7 @@
 import test_tabs { BrowserTab, becomes_true, css, role, wait }
-import ../playing { feed, hold, numbers, open_muted, open_stall, take_advised_turn }
+import ../playing {
+  click_when_ready, feed, hold, numbers, open_muted, open_stall, take_advised_turn,
+}
 
 with test_tabs
 
@@ -33,7 +35,7 @@ test "a stray Space doesn't dismiss the summary, and playing again starts afresh
   set_time_limit(120s)
   tab = play_for_kavya()
   tab.press("space")
-  tab.click("Play again")
+  click_when_ready(tab, "Play again")
   wait(1s)
   expect tab.texts(role(:timer)) == ["7:01 pm"] and tab.texts(css(".takings dd")) == ["₹0"]
 }
@@ -72,7 +74,7 @@ test "following the advice earns three stars on Tuesday, and the totals match th
   expect tab.texts(css(".sums dd")) == ["₹{5 * eaten}", "₹{tips}", "₹{5 * eaten + tips}"]
   expect tab.count(css(".met")) == 3 and tab.count(css(".won")) == 3
   expect tab.texts(css("h1")) == ["The best stall in town"]
-  tab.click("Choose an evening")
+  click_when_ready(tab, "Choose an evening")
   expect tab.count(css(".choice:nth-of-type(1) .won")) == 3
 }
 
@@ -108,7 +110,7 @@ test "Diwali is judged by its own goals, during play and afterward" {
   stars = met(score, diwali_targets).size
   expect numbers(tab, ".goal-list .met b") == met(score, diwali_targets)
   expect tab.count(css(".won")) == stars
-  tab.click("Choose an evening")
+  click_when_ready(tab, "Choose an evening")
   expect tab.count(css(".choice:nth-of-type(3) .won")) == stars and tab.count(css(".won")) == stars
 
   // The evening has to have been one that would show a mix-up.

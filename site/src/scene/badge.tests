@@ -1,5 +1,5 @@
 import test_tabs { css, wait }
-import ../playing { advice, part_of }
+import ../playing { click_when_ready, advice, part_of }
 import ../rules/plate { Farewell }
 import ../weeks { carry_on, open_evening, open_shop, remembered, wait_for_summary, wednesday_after }
 
@@ -50,6 +50,6 @@ test "an evening's bills decide how its people come back, and a new week forgets
 
   // Kavya isn't in Wednesday's crowd, and everyone who is walks off.
   expect names.has("Usha") and remembered(tab) == ["Kavya", names.sorted().join(", ")]
-  for button in ["Menu", "New week", "Replace it"] { tab.click(button) }
+  for button in ["Menu", "New week", "Replace it"] { click_when_ready(tab, button) }
   expect remembered(tab) == ["Nobody", "Nobody"]
 }

@@ -1,0 +1,32 @@
+// A summary, the pause or a question can appear under a press that was meant for something else.
+import browser
+import ../presses
+
+const unready_time = 1s
+
+// A finger or the mouse chooses nothing in here, unless its press began after the first second.
+pub view Guard(children: view()) {
+  var is_ready = false
+
+  task get_ready {
+    await sleep(unready_time)
+    @is_ready = true
+  }
+
+  <div class="guard" class.unready={not @is_ready} on.mount={watch(element)}>children()</div>
+}
+
+// These listeners capture, so that they come before any button's own.
+fn watch(area: HTMLElement) {
+  ready_at = window.performance.now() + F64(unready_time.ms())
+
+  // A mousedown would move the focus, or open a list. A click that comes from a key has no count.
+  area.on_mousedown(event => drop_if_early(event, ready_at), capture: true)
+  area.on_click(event => if event.detail > 0 { drop_if_early(event, ready_at) }, capture: true)
+}
+
+fn drop_if_early(event: Event, ready_at: F64) {
+  if presses.began_since(ready_at) { return }
+  event.prevent_default()
+  event.stop_propagation()
+}

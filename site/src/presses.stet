@@ -1,0 +1,21 @@
+// What a click leaves out: when its press began.
+import browser
+
+var down_since = Map<Int, F64>()
+
+// This is for the pointer that last went down or came up, which is the one that a click comes from.
+var began_at: F64? = none
+
+// This goes by the event's own time, since a busy page may hear of an early press late.
+pub fn pointer_down(event: PointerEvent) {
+  @down_since[event.id] = event.time_stamp
+  @began_at = event.time_stamp
+}
+
+task follow_pointers {
+  window.on_pointerup(event => @began_at = @down_since.swap_remove(event.pointer_id), capture: true)
+  window.on_pointercancel(event => _ = @down_since.swap_remove(event.pointer_id), capture: true)
+}
+
+// Whether the press that's clicking now is known to have begun at `time` or later.
+pub fn began_since(time: F64) -> Bool { @began_at is some(at) and at >= time }
