@@ -242,3 +242,43 @@ test "a press that begins just after the first second works, even straight after
     expect not tab.is_visible("Chai break")
   }
 }
+
+// Wednesday's last moment, on a phone that's held sideways.
+fn open_sideways() -> BrowserTab {
+  tab = open_on_phone(wednesday(), 640, 360)
+  carry_on(tab)
+  play_to_last_moment(tab)
+  tab
+}
+
+// The browser scrolls smoothly, and in real time, so this looks a few times.
+fn has_scrolled(tab: BrowserTab) -> Bool {
+  top = tab.bounding_box(css(".summary")).y
+  for _ in 0..10 {
+    if tab.bounding_box(css(".result")).y < top { return true }
+  }
+
+  false
+}
+
+test "a Space that's left over from play doesn't scroll the summary, and a new one does" {
+  set_time_limit(120s)
+  is_held = each(false, true)
+  tab = open_sideways()
+  if is_held { tab.key_down("space") }
+  let_it_close(tab)
+  wait(300ms)
+  if not is_held { tab.press("space") }
+  for _ in 0..9 {
+    wait(300ms)
+    if is_held { tab.key_repeat("space") }
+  }
+
+  if is_held { tab.key_up("space") }
+  expect not has_scrolled(tab)
+  expect tab.texts(css(".cash-box .total > *")) == ["In the box now", "₹807"]
+  parts = tab.bounding_boxes(css(".cash-box .total, .summary .actions button"))
+  expect parts.size == 4 and parts.all(box => 0.0 <= box.y <= 360.0 - box.height)
+  tab.press("space")
+  expect has_scrolled(tab)
+}
