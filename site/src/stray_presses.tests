@@ -282,3 +282,33 @@ test "a Space that's left over from play doesn't scroll the summary, and a new o
   tab.press("space")
   expect has_scrolled(tab)
 }
+
+test "no early Space scrolls a summary, wherever the focus is and however long it's held" {
+  set_time_limit(120s)
+  tab = open_sideways()
+  let_it_close(tab)
+
+  // A stray press may have taken the focus from the heading, on the summary or beside it.
+  spots = middles(tab, css("h1, .cash-box, .way-on .primary")) + [(3.0, 3.0)]
+  for gap in [0ms, 990ms] {
+    wait(gap)
+    for at in spots {
+      tap_at(tab, :mouse, at)
+      tab.press("space")
+      expect not has_scrolled(tab)
+    }
+  }
+
+  tab.key_down("space")
+  for at in spots[..2] + spots[3..] {
+    wait(2s)
+    tap_at(tab, :mouse, at)
+    tab.key_repeat("space")
+    expect not has_scrolled(tab)
+  }
+
+  tab.key_up("space")
+  tap_at(tab, :mouse, spots[1])
+  tab.press("space")
+  expect has_scrolled(tab)
+}
