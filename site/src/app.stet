@@ -33,6 +33,7 @@ claim never uses Storage.set except [
 claim never uses Speaker.start except [sound.play]
 
 fn key_down(event: KeyEvent) {
+  presses.key_down(event)
   controls.key_down(event)
   commands.key_down(event)
 }

@@ -1,4 +1,4 @@
-// What a click leaves out: when its press began.
+// What a click, or a key's repeat, leaves out: when its press began.
 import browser
 
 var down_since = Map<Int, F64>()
@@ -6,10 +6,16 @@ var down_since = Map<Int, F64>()
 // This is for the pointer that last went down or came up, which is the one that a click comes from.
 var began_at: F64? = none
 
+var space_down_at: F64? = none
+
 // This goes by the event's own time, since a busy page may hear of an early press late.
 pub fn pointer_down(event: PointerEvent) {
   @down_since[event.id] = event.time_stamp
   @began_at = event.time_stamp
+}
+
+pub fn key_down(event: KeyEvent) {
+  if event.key == " " and not event.repeat { @space_down_at = event.time_stamp }
 }
 
 task follow_pointers {
@@ -18,4 +24,6 @@ task follow_pointers {
 }
 
 // Whether the press that's clicking now is known to have begun at `time` or later.
-pub fn began_since(time: F64) -> Bool { @began_at is some(at) and at >= time }
+pub fn click_began_since(time: F64) -> Bool { @began_at is some(at) and at >= time }
+
+pub fn space_began_since(time: F64) -> Bool { @space_down_at is some(at) and at >= time }

@@ -5,6 +5,7 @@ import ../presses
 const unready_time = 1s
 
 // A finger or the mouse chooses nothing in here, unless its press began after the first second.
+// Nor does an earlier Space scroll it.
 pub view Guard(children: view()) {
   var is_ready = false
 
@@ -16,17 +17,25 @@ pub view Guard(children: view()) {
   <div class="guard" class.unready={not @is_ready} on.mount={watch(element)}>children()</div>
 }
 
-// These listeners capture, so that they come before any button's own.
 fn watch(area: HTMLElement) {
   ready_at = window.performance.now() + F64(unready_time.ms())
 
-  // A mousedown would move the focus, or open a list. A click that comes from a key has no count.
+  // These capture, so that they come before any button's own handler. A mousedown would move the
+  // focus, or open a list. A click that comes from a key has no count.
   area.on_mousedown(event => drop_if_early(event, ready_at), capture: true)
   area.on_click(event => if event.detail > 0 { drop_if_early(event, ready_at) }, capture: true)
+
+  // A Space can scroll the summary even if the focus is outside it.
+  window.on_keydown(event => {
+    is_on_control = event.target_element?.matches("button, select") else false
+    if event.key == " " and not is_on_control and not presses.space_began_since(ready_at) {
+      event.prevent_default()
+    }
+  })
 }
 
 fn drop_if_early(event: Event, ready_at: F64) {
-  if presses.began_since(ready_at) { return }
+  if presses.click_began_since(ready_at) { return }
   event.prevent_default()
   event.stop_propagation()
 }
