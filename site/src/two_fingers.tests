@@ -1,7 +1,9 @@
 // Taps that are made while another finger is down, for which the browser sends no click.
+import json
 import test_tabs { BrowserTab, css, wait }
 import ./playing { eaten_by }
-import ./weeks { open_on_phone }
+import ./rules/week { old_save, week_after }
+import ./weeks { carry_on, open_on_phone }
 
 with test_tabs
 
@@ -43,4 +45,96 @@ test "a second finger on Mute switches once, while the pouring goes on" {
   wait(100ms)
   expect tab.is_visible("Unmute") and not tab.is_visible("Chai break")
   expect eaten_by(tab, "kavya") == 1
+}
+
+test "a tap counts once, whichever finger comes down first and whichever lifts first" {
+  set_time_limit(120s)
+  tab = open_with_sound()
+  var is_muted = false
+
+  // Finger 1 is on the scene, and finger 2 is on the button. The last tap is made alone.
+  for (downs, ups) in [("12", "21"), ("12", "12"), ("21", "21"), ("21", "12"), ("2", "2")] {
+    for finger in downs.bytes {
+      target = css(if finger == '1' { ".stage" } else { ".top-bar button:first-child" })
+      tab.finger_down(target, 20.0, 20.0, finger: Int(finger - '0'))
+      wait(100ms)
+    }
+
+    for finger in ups.bytes { tab.finger_up(finger: Int(finger - '0')) }
+    is_muted = not is_muted
+    expect tab.stored(:local, "muted") == "{is_muted}"
+  }
+}
+
+test "a finger that slides off a button, slides on to it or is interrupted presses nothing" {
+  set_time_limit(120s)
+  tab = open_with_sound()
+  tab.finger_down(css(".hold"), 100.0, 30.0)
+  tab.finger_down("Pause", 20.0, 20.0, finger: 2)
+  tab.finger_move("Pause", 20.0, 200.0, finger: 2)
+  tab.finger_up(finger: 2)
+  tab.finger_down("Mute", 20.0, 20.0, finger: 2)
+  tab.finger_move("Pause", 20.0, 20.0)
+  tab.finger_up()
+  tab.cancel_touch()
+  expect tab.is_visible("Mute") and not tab.is_visible("Chai break")
+}
+
+// This does nothing in the button's first second, and then it's tried again.
+fn tap_early_and_later(tab: BrowserTab, button: Str) {
+  screen = tab.screen()
+  tap_with_second_finger(tab, button)
+  tab.finger_down(button, 20.0, 20.0, finger: 2)
+  wait(1200ms)
+  tab.finger_up(finger: 2)
+  expect tab.screen() == screen
+  tap_with_second_finger(tab, button)
+}
+
+test "the pause's buttons take a second finger, while the first is still down from play" {
+  set_time_limit(120s)
+  (button, leads_to) = each(
+    ("Carry on", css("[role=timer]", text: "7:01 pm")),
+    ("How to play", css(".help")),
+    ("Start the evening again", css("[role=timer]", text: "7:00 pm")),
+    ("Give up for tonight", css(".menu")),
+  )
+  tab = open_with_sound()
+  tab.finger_down(css(".hold"), 100.0, 30.0)
+  wait(400ms)
+  tap_with_second_finger(tab, "Pause")
+  tap_early_and_later(tab, button)
+  tab.finger_up()
+  expect tab.count(css(".pause")) == 0 and tab.count(leads_to) == 1
+}
+
+test "so do a question's" {
+  set_time_limit(120s)
+  (button, heading) = each(("Keep it", "One More Pani Puri"), ("Replace it", "Tuesday"))
+  tab = open_on_phone(old_save, 390, 844)
+  tab.finger_down(css(".hold-area"), 20.0, 20.0)
+  tab.press_in("New week", "enter")
+  tap_early_and_later(tab, button)
+  expect tab.count(css("dialog")) == 0 and tab.texts(css("h1")) == [heading]
+}
+
+test "so do a summary's" {
+  set_time_limit(120s)
+  (takings, button, leads_to) = each(
+    (some(1000), "On to Thursday", ".shop"),
+    (some(1000), "Try tonight again", "dialog"),
+    (some(1000), "Menu", ".menu"),
+    (some(300), "Back to the menu", ".menu"),
+    (none, "Play again", ".hold"),
+    (none, "Choose an evening", ".menu"),
+  )
+  tab = open_on_phone(takings.map(amount => json.encode(week_after([u32(amount)]))), 390, 844)
+  if takings is not none { carry_on(tab) }
+  wait(1s)
+  tab.click("Open the stall")
+  wait(119_900ms)
+  tab.finger_down(css(".hold"), 100.0, 30.0)
+  wait(100ms)
+  tap_early_and_later(tab, button)
+  expect tab.count(css(leads_to)) == 1
 }
