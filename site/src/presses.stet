@@ -1,10 +1,13 @@
-// What a click, or a key's repeat, leaves out: when its press began.
+// What a click, or a key's repeat, leaves out: when its press began, and whether it was alone.
 import browser
 
 var down_since = Map<Int, F64>()
 
 // This is for the pointer that last went down or came up, which is the one that a click comes from.
 var began_at: F64? = none
+
+// This stays true until every finger has lifted, and a new press begins.
+pub var has_many_fingers = false
 
 var space_down_at: F64? = none
 
@@ -19,6 +22,7 @@ pub fn key_down(event: KeyEvent) {
 }
 
 task follow_pointers {
+  window.on_pointerdown(event => @has_many_fingers = not event.is_primary, capture: true)
   window.on_pointerup(event => @began_at = @down_since.swap_remove(event.pointer_id), capture: true)
   window.on_pointercancel(event => _ = @down_since.swap_remove(event.pointer_id), capture: true)
 }

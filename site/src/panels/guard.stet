@@ -20,8 +20,9 @@ pub view Guard(children: view()) {
 fn watch(area: HTMLElement) {
   ready_at = window.performance.now() + F64(unready_time.ms())
 
-  // These capture, so that they come before any button's own handler. A mousedown would move the
-  // focus, or open a list. A click that comes from a key has no count.
+  // These capture, so that they come before any button's own handler. A pointerup can press a
+  // Button, and a mousedown moves the focus or opens a list. A click from a key has no count.
+  area.on_pointerup(event => drop_if_early(event, ready_at), capture: true)
   area.on_mousedown(event => drop_if_early(event, ready_at), capture: true)
   area.on_click(event => if event.detail > 0 { drop_if_early(event, ready_at) }, capture: true)
 

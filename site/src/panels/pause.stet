@@ -3,6 +3,7 @@ import ../commands
 import ../controls
 import ../game
 import ../presses
+import ./button { Button }
 import ./guard { Guard }
 
 pub view Pause() {
@@ -21,10 +22,10 @@ pub view Pause() {
       <h2>"Chai break"</h2>
       <p>"Nobody chews and nothing goes soggy until you're back."</p>
       <div class="actions">
-        <button class="primary" autofocus on.click={game.resume()}>"Carry on"</button>
-        <button on.click={commands.run(:help)}>"How to play"</button>
-        <button on.click={game.restart()}>"Start the evening again"</button>
-        <button on.click={game.show_menu()}>"Give up for tonight"</button>
+        <Button class="primary" autofocus on.press={game.resume()}>"Carry on"</Button>
+        <Button on.press={commands.run(:help)}>"How to play"</Button>
+        <Button on.press={game.restart()}>"Start the evening again"</Button>
+        <Button on.press={game.show_menu()}>"Give up for tonight"</Button>
       </div>
     </dialog.Dialog>
   </Guard>

@@ -2,6 +2,7 @@
 import widgets/dialog
 import ../commands
 import ../controls
+import ./button { Button }
 import ./guard { Guard }
 
 // This isn't `dialog.confirm`, whose dialog wouldn't pass on the shortcuts.
@@ -19,8 +20,8 @@ pub view Question(title: Str, no: Str, yes: Str, children: view(), on.answer: Bo
       <h2>{title}</h2>
       <p>children()</p>
       <div class="buttons">
-        <button class="primary" autofocus on.click={on.answer(false)}>{no}</button>
-        <button on.click={on.answer(true)}>{yes}</button>
+        <Button class="primary" autofocus on.press={on.answer(false)}>{no}</Button>
+        <Button on.press={on.answer(true)}>{yes}</Button>
       </div>
     </dialog.AlertDialog>
   </Guard>

@@ -34,9 +34,9 @@ h1 { margin: 0.4rem 0 0.6rem; font-size: 1.9rem; font-weight: 700; outline: none
 .goal-list b { margin-left: auto; }
 .lesson { margin: 0; padding: 0.6rem 0.8rem; border-radius: var(--radius); background: var(--muted); font-size: 0.92rem; }
 .actions { display: grid; grid-template-columns: 1fr 1fr; gap: 0.5rem; }
-.actions button { min-height: 2.75rem; }
+.actions :global(button) { min-height: 2.75rem; }
 .way-on { display: flex; flex-wrap: wrap; }
-.way-on button { flex: auto; }
+.way-on :global(button) { flex: auto; }
 .too-late { margin: 0; color: var(--chili); font-size: 0.92rem; }
 
 /* The note sticks to the bottom edge until the last bill is in view, and then slides under the lid. */

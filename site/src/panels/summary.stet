@@ -10,6 +10,7 @@ import ../rules/review { commonest_mishap, mishap_count }
 import ../rules/saved_week { Outcome }
 import ../rules/stall { Stall }
 import ../this_week
+import ./button { Button }
 import ./cash_box { CashBox }
 import ./guard { Guard }
 import ./ledger { Ledger }
@@ -70,8 +71,8 @@ pub view Summary(stall: Stall) {
         </p>
         if game.week is none {
           <div class="actions">
-            <button class="primary" on.click={game.start()}>"Play again"</button>
-            <button on.click={game.show_menu()}>"Choose an evening"</button>
+            <Button class="primary" on.press={game.start()}>"Play again"</Button>
+            <Button on.press={game.show_menu()}>"Choose an evening"</Button>
           </div>
         }
       </div>
@@ -100,14 +101,14 @@ view WayOn() {
 
   <div class="actions way-on">
     if this_week.saved is some(week) {
-      <button class="primary" on.click={game.show_shop()}>"On to {week.day().title}"</button>
+      <Button class="primary" on.press={game.show_shop()}>"On to {week.day().title}"</Button>
     } else {
-      <button class="primary" on.click={game.show_menu()}>"Back to the menu"</button>
+      <Button class="primary" on.press={game.show_menu()}>"Back to the menu"</Button>
     }
     if @offer is :open | :asking {
-      <button on.click={@offer = :asking}>"Try tonight again"</button>
+      <Button on.press={@offer = :asking}>"Try tonight again"</Button>
     }
-    if this_week.saved is not none { <button on.click={game.show_menu()}>"Menu"</button> }
+    if this_week.saved is not none { <Button on.press={game.show_menu()}>"Menu"</Button> }
   </div>
   if @offer == :withdrawn {
     <p class="too-late" role="status">

@@ -4,19 +4,20 @@ import ../game
 import ../rules/evening { clock_text, closing_time }
 import ../rules/stall { Stall }
 import ../sound
+import ./button { Button }
 import ./words { rupees }
 
 pub view TopBar(stall: Stall) {
   live minutes = min(stall.now, closing_time) / 1000
 
   <header class="top-bar">
-    <button
+    <Button
       class="icon"
       aria-label={if sound.is_muted { "Unmute" } else { "Mute" }}
-      on.click={sound.toggle()}
+      on.press={sound.toggle()}
     >
       <Icon name={if sound.is_muted { icons.volume_x } else { icons.volume_2 }}/>
-    </button>
+    </Button>
     <dl>
       <div class="clock">
         <dt>
@@ -38,8 +39,8 @@ pub view TopBar(stall: Stall) {
       </div>
       <div class="takings"><dt>"Takings"</dt><dd>{rupees(stall.takings())}</dd></div>
     </dl>
-    <button class="icon" aria-label="Pause" on.click={game.pause()}>
+    <Button class="icon" aria-label="Pause" on.press={game.pause()}>
       <Icon name={icons.pause}/>
-    </button>
+    </Button>
   </header>
 }
