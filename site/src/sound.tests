@@ -1,5 +1,5 @@
 import test_tabs { BrowserTab, open_tab, wait }
-import ./playing { eaten_by, feed, hold }
+import ./playing { click_when_ready, eaten_by, feed, hold, open_muted }
 
 with test_tabs
 
@@ -107,4 +107,34 @@ test "no note starts while the game is muted, whenever and however that is"
   }
 
   expect Speaker.starts.size >= 20
+}
+
+// Carries on from a pause and serves Kavya. Gives how many notes start as it pours, and afterward.
+fn notes_after_pause(tab: BrowserTab, by_key: Bool, notes: fn() -> Int) -> (Int, Int) {
+  if by_key { tab.press("p") } else { click_when_ready(tab, "Carry on") }
+  before = notes()
+  tab.key_down("space")
+  wait(900ms)
+  poured = notes()
+  tab.key_up("space")
+  wait(500ms)
+  expect eaten_by(tab, "kavya") == 1
+  (poured - before, notes() - poured)
+}
+
+// A second tab would share the Listener and wake it, so these tests only store what its M would.
+test "a tab that another tab unmutes has the same notes as one that was never muted"
+    with Speaker = Listener {} {
+  (by_key, is_unmuted) = (each(false, true), each(true, false))
+  tab = open_muted("/?crowd=1")
+  tab.click("Open the stall")
+  tab.press("p")
+  if is_unmuted { set_muted(tab, :other_tab, false) }
+  heard = notes_after_pause(tab, by_key, () => Speaker.starts.size)
+  tab.close()
+  never_muted = open_tab("/?crowd=1", browser: "another")
+  never_muted.click("Open the stall")
+  never_muted.press("p")
+  usual = notes_after_pause(never_muted, by_key, () => Speaker.starts.size)
+  expect usual.0 > 0 and usual.1 > 0 and heard == if is_unmuted { usual } else { (0, 0) }
 }
