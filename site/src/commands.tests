@@ -1,5 +1,5 @@
-import test_tabs { BrowserTab, css, open_tab, role, wait }
-import ./playing { click_when_ready, open_muted }
+import test_tabs { css, open_tab, role, wait }
+import ./playing { click_when_ready, open_at }
 
 with test_tabs
 
@@ -13,19 +13,6 @@ test "M works while the help is open, and P doesn't" {
   tab.click("Close")
   click_when_ready(tab, "Carry on")
   expect tab.is_visible("Unmute")
-}
-
-fn open_at(phase: game.Phase) -> BrowserTab {
-  tab = open_muted("/?crowd=1")
-  tab.set_frame_rate(10)
-  if phase != :menu {
-    tab.click(if phase == :shop { "Start a week" } else { "Open the stall" })
-  }
-
-  if phase == :paused { tab.click("Pause") }
-  if phase == :over { wait(121s) }
-  expect tab.is_visible("Play again") == (phase == :over)
-  tab
 }
 
 test "on every screen, with or without the help, M changes the sound and nothing else" {

@@ -1,5 +1,6 @@
 // Helpers for the page tests.
 import test_tabs { BoundingBox, BrowserTab, css, open_blank_tab, wait }
+import ./game
 
 // With the sound on, a test would have to run in Chromium, which is much slower.
 pub fn open_muted(address: Str) -> BrowserTab {
@@ -16,6 +17,19 @@ pub fn open_stall() -> BrowserTab {
   tab.set_frame_rate(100)
   tab.click("Open the stall")
   wait(100ms)
+  tab
+}
+
+pub fn open_at(phase: game.Phase) -> BrowserTab {
+  tab = open_muted("/?crowd=1")
+  tab.set_frame_rate(10)
+  if phase != :menu {
+    tab.click(if phase == :shop { "Start a week" } else { "Open the stall" })
+  }
+
+  if phase == :paused { tab.click("Pause") }
+  if phase == :over { wait(121s) }
+  expect tab.is_visible("Play again") == (phase == :over)
   tab
 }
 

@@ -1,5 +1,5 @@
-import test_tabs { BrowserTab, open_tab, wait }
-import ./playing { click_when_ready, eaten_by, feed, hold, open_muted }
+import test_tabs { BrowserTab, css, open_tab, wait }
+import ./playing { click_when_ready, eaten_by, feed, hold, open_at, open_muted }
 
 with test_tabs
 
@@ -137,4 +137,40 @@ test "a tab that another tab unmutes has the same notes as one that was never mu
   never_muted.press("p")
   usual = notes_after_pause(never_muted, by_key, () => Speaker.starts.size)
   expect usual.0 > 0 and usual.1 > 0 and heard == if is_unmuted { usual } else { (0, 0) }
+}
+
+test "whenever another tab unmutes, and however play goes on, the next shell is heard"
+    with Speaker = Listener {} {
+  set_time_limit(120s)
+  (phase, way) = each(
+    (game.Phase.menu, "Open the stall"),
+    (:shop, "Open the stall"),
+    (:playing, ""),
+    (:paused, "Carry on"),
+    (:paused, "Start the evening again"),
+    (:paused, "escape"),
+    (:over, "Play again"),
+  )
+  by_mouse = each(false, true)
+  tab = open_at(phase)
+  wait(1s)
+  set_muted(tab, :other_tab, false)
+  if way == "escape" {
+    tab.press(way)
+  } else if way != "" {
+    if by_mouse { tab.click(way) } else { tab.press_in(way, "enter") }
+  }
+
+  // Only the pouring has notes before the shell is let go.
+  wait(100ms)
+  before = Speaker.starts.size
+  if by_mouse {
+    tab.hover(css(".hold"))
+    tab.pointer_down()
+  } else {
+    tab.key_down("space")
+  }
+
+  wait(900ms)
+  expect Speaker.starts.size >= before + 5
 }
