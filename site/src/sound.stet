@@ -1,4 +1,5 @@
 // Listens to the game, and plays its notes.
+import browser
 import storage
 import ./game
 import ./speaker { Speaker }
@@ -19,6 +20,16 @@ pub fn toggle() {
 // A browser allows sound to start only in answer to a click or a key.
 pub fn wake() {
   if not @is_muted { Speaker.wake() }
+}
+
+// Another tab may have unmuted the game since the stall opened. A browser may not count a finger
+// until it lifts, and these listeners capture so as to hear a press in a dialog too.
+task wake_at_each_press {
+  run while game.is_at_stall
+
+  window.on_keydown(_ => wake(), capture: true)
+  window.on_pointerdown(_ => wake(), capture: true)
+  window.on_pointerup(_ => wake(), capture: true)
 }
 
 task play_events {

@@ -9,11 +9,19 @@ pub port Speaker {
 
 var audio: AudioContext? = none
 
+// Audio that was made at a press which the browser didn't count stays suspended until it's asked.
+action resume() {
+  overlap if running
+
+  if @audio is some(context) and context.state == :suspended { await context.resume() }
+}
+
 pub data WebAudio {}
 
 pub WebAudio is Speaker {
   fn wake(self) {
     if speaker.audio is none and window.supports("AudioContext") { speaker.audio = AudioContext() }
+    resume()
   }
 
   fn start(self, note: Note) {
