@@ -21,10 +21,16 @@ fn watch(area: HTMLElement) {
   ready_at = window.performance.now() + F64(unready_time.ms())
 
   // These capture, so that they come before any button's own handler. A pointerup can press a
-  // Button, and a mousedown moves the focus or opens a list. A click from a key has no count.
+  // Button too, and a click that comes from a key has no count.
   area.on_pointerup(event => drop_if_early(event, ready_at), capture: true)
-  area.on_mousedown(event => drop_if_early(event, ready_at), capture: true)
   area.on_click(event => if event.detail > 0 { drop_if_early(event, ready_at) }, capture: true)
+
+  // A mousedown would move the focus, or open a list. A dialog still has to hear it, or it takes
+  // any quick clicks that follow for the rest of a double click that opened it.
+  area.on_mousedown(
+    event => if not presses.click_began_since(ready_at) { event.prevent_default() },
+    capture: true,
+  )
 
   // A Space can scroll the summary even if the focus is outside it.
   window.on_keydown(event => {
