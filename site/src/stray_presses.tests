@@ -1,6 +1,6 @@
 // Presses that were meant for what was there before a summary, the pause or a question.
 import json
-import test_tabs { BrowserTab, css, role, wait }
+import test_tabs { BrowserTab, becomes_true, css, role, wait }
 import ./rules/week { old_save, week_after }
 import ./weeks { buttons, carry_on, open_on_phone, tonight, week_buttons }
 
@@ -311,4 +311,38 @@ test "no early Space scrolls a summary, wherever the focus is and however long i
   tap_at(tab, :mouse, spots[1])
   tab.press("space")
   expect has_scrolled(tab)
+}
+
+test "after its first second, a summary's bills can be sorted and its help scrolled" {
+  set_time_limit(120s)
+  tab = open_sideways()
+  let_it_close(tab)
+  wait(1s)
+  tab.resize(1280, 500)
+  tab.click(css("thead th:first-child button"))
+  names = tab.texts(css("tbody tr > :first-child"))
+  expect names.size == 11 and names == names.sorted()
+  tab.resize(390, 1000)
+  tab.click(css(".summary select"))
+  expect tab.is_focused(css(".summary select"))
+  tab.press("escape")
+  tab.resize(640, 360)
+  tab.press_in(css("h1"), "?")
+  tab.click(css("dialog h2"))
+  top = tab.bounding_box(css(".rules")).y
+  tab.press("space")
+  expect becomes_true(1s, () => tab.bounding_box(css(".rules")).y < top)
+}
+
+test "the warning that nothing could be saved can be dismissed over the pause" {
+  set_time_limit(120s)
+  tab = open_on_phone(none, 390, 844)
+  tab.click("Open the stall")
+  tab.press("p")
+  tab.store(:local, "muted", none)
+  tab.set_storage_full(true)
+  tab.press("m")
+  wait(1s)
+  tab.tap("Dismiss")
+  expect becomes_true(1s, () => not tab.is_visible("Dismiss")) and tab.is_visible("Chai break")
 }
