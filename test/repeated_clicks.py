@@ -13,7 +13,7 @@ if not chromium:
     sys.exit(0)
 
 files = functools.partial(http.server.SimpleHTTPRequestHandler, directory=os.environ["SITE"])
-server = http.server.ThreadingHTTPServer(("127.0.0.1", int(os.environ["PORT"])), files)
+server = http.server.ThreadingHTTPServer(("127.0.0.1", 0), files)
 threading.Thread(target=server.serve_forever, daemon=True).start()
 
 # Chromium reads commands from descriptor 3, and answers on 4.
@@ -62,7 +62,7 @@ def click(selector, count, at):
 
 
 try:
-    tab = send("Target.createTarget", url=os.environ["URL"])["targetId"]
+    tab = send("Target.createTarget", url=f"http://127.0.0.1:{server.server_port}")["targetId"]
     session["sessionId"] = send("Target.attachToTarget", targetId=tab, flatten=True)["sessionId"]
     wait_for(".menu")
     click(".menu .primary", 1, time.time())
