@@ -1,19 +1,16 @@
 import json
 import test_tabs { BrowserTab, css, wait }
-import ./playing { open_muted }
+import ./playing { open_menu }
 import ./rules/people { Person }
 import ./rules/plate { Farewell }
 import ./rules/week { old_save, week_after }
-import ./weeks {
-  buttons, open_evening, open_on_phone, open_shop, open_with, tonight, wait_for_summary,
-  wednesday_after,
-}
+import ./weeks { buttons, open_evening, open_shop, tonight, wait_for_summary, wednesday_after }
 
 with test_tabs
 
 test "the controls fit a phone, whichever way it's held" {
   (width, height) = each((360, 640), (740, 360))
-  tab = open_muted("/")
+  tab = open_menu(address: "/")
   tab.resize(width, height)
   tab.click("Open the stall")
   for part in [".hold", ".stage", ".top-bar dl", ".top-bar button:last-child"] {
@@ -25,7 +22,7 @@ test "the controls fit a phone, whichever way it's held" {
 
 test "the menu and the dialogs need no sideways scrolling" {
   (width, height) = each((360, 640), (640, 360))
-  tab = open_muted("/")
+  tab = open_menu(address: "/")
   tab.resize(width, height)
   expect not tab.overflows_horizontally(css(".menu"))
   tab.click("Open the stall")
@@ -37,8 +34,7 @@ test "the menu and the dialogs need no sideways scrolling" {
 
 test "no run of clicks and keys breaks the page" {
   set_time_limit(120s)
-  tab = open_muted("/")
-  tab.set_frame_rate(10)
+  tab = open_menu(address: "/")
   tab.run_random_steps(60)
 }
 
@@ -113,7 +109,7 @@ test "a week's summary shows its box and its buttons without scrolling, however 
 test "a week can be played by touch on a phone, whichever way it's held" {
   set_time_limit(120s)
   (width, height) = each((360, 640), (640, 360))
-  tab = open_on_phone(json.encode(week_after([1000])), width, height)
+  tab = open_menu(saved_week: json.encode(week_after([1000])), touch_screen: (width, height))
   tab.tap("New week")
   expect is_in_view(tab, "dialog, dialog button", width, height)
   for button in ["Keep it", "Carry on with Wednesday", "Buy Radio, ₹150", "Open the stall"] {
@@ -133,7 +129,7 @@ test "a week can be played by touch on a phone, whichever way it's held" {
 test "an old save's Thursday shows its choice on a phone, and can be tried again by touch" {
   set_time_limit(120s)
   (width, height) = each((360, 640), (640, 360))
-  tab = open_on_phone(old_save, width, height)
+  tab = open_menu(saved_week: old_save, touch_screen: (width, height))
   tab.tap("Carry on with Thursday")
   wait(1s)
   tab.tap("Open the stall")
@@ -163,7 +159,7 @@ fn tab_to_and_press(tab: BrowserTab, button: Str) {
 
 test "a week can be played by the keyboard alone" {
   set_time_limit(120s)
-  tab = open_with(week_after([1000]))
+  tab = open_menu(address: "/", saved_week: json.encode(week_after([1000])))
   for button in ["Carry on with Wednesday", "Buy Radio, ₹150", "Open the stall"] {
     tab_to_and_press(tab, button)
   }
@@ -202,7 +198,7 @@ test "an evening can be tried again by the keyboard alone, but not by a key that
 
 test "a double click that opens the shop buys nothing" {
   set_time_limit(120s)
-  tab = open_with(week_after([1000]))
+  tab = open_menu(address: "/", saved_week: json.encode(week_after([1000])))
   tab.resize(640, 360)
   tab.double_click("Carry on with Wednesday")
   expect tonight(tab) == ["Wednesday", "₹700", "₹450"]

@@ -1,11 +1,10 @@
-import test_tabs { css, open_tab, role, wait }
-import ./playing { click_when_ready, open_at }
+import test_tabs { css, role, wait }
+import ./playing { click_when_ready, open_at, open_stall }
 
 with test_tabs
 
 test "M works while the help is open, and P doesn't" {
-  tab = open_tab("/?crowd=1")
-  tab.click("Open the stall")
+  tab = open_stall(has_sound: true)
   wait(1500ms)
   for key in ["?", "m", "p"] { tab.press(key) }
   wait(5s)

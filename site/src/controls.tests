@@ -1,4 +1,4 @@
-import test_tabs { css, open_blank_tab, wait }
+import test_tabs { css, wait }
 import ./playing { advice, eaten_by, hold, open_stall, part_of, whose_turn }
 
 with test_tabs
@@ -68,11 +68,7 @@ test "a click doesn't let go of a shell that Space is holding" {
 }
 
 test "a second finger changes nothing, and an interrupted touch serves nobody" {
-  tab = open_blank_tab()
-  tab.add_touch_screen()
-  tab.visit("/?crowd=1")
-  tab.click("Open the stall")
-  wait(100ms)
+  tab = open_stall(touch_screen: (1280, 800), has_sound: true)
   tab.finger_down(css(".stage"), 100.0, 100.0)
   wait(400ms)
   tab.finger_down(css(".stage"), 200.0, 100.0, finger: 2)
@@ -84,11 +80,7 @@ test "a second finger changes nothing, and an interrupted touch serves nobody" {
 }
 
 test "an interrupted touch doesn't drop a shell that Space is holding" {
-  tab = open_blank_tab()
-  tab.add_touch_screen()
-  tab.visit("/?crowd=1")
-  tab.click("Open the stall")
-  wait(100ms)
+  tab = open_stall(touch_screen: (1280, 800), has_sound: true)
   tab.key_down("space")
   tab.finger_down(css(".stage"), 100.0, 100.0)
   tab.cancel_touch()

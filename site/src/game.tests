@@ -1,38 +1,28 @@
-import test_tabs { BrowserTab, becomes_true, css, role, wait }
-import ./playing { click_when_ready, hold, open_muted }
+import test_tabs { BrowserTab, becomes_true, css, wait }
+import ./playing { click_when_ready, hold, open_menu, open_single }
+import ./weeks { sell_one_shell }
 
 with test_tabs
-
-// Serves one shell, which is ₹5 and a round of 1, and then lets the evening run out.
-fn sell_one_shell(tab: BrowserTab, played: Evening) {
-  tab.set_frame_rate(10)
-  tab.click(role(:radio, played.title))
-  tab.click("Open the stall")
-  wait(200ms)
-  hold(tab, 1s)
-  wait(119s)
-  expect becomes_true(20s, () => tab.is_visible("Play again"))
-}
 
 test "a score is saved under the evening that was played, and no other" {
   set_time_limit(120s)
   played = each(Evening.all)
-  tab = open_muted("/?crowd=1")
-  sell_one_shell(tab, played)
+  tab = open_single(played)
+  sell_one_shell(tab)
   expect tab.stored(:local, "records")
     == `{"by_evening":{"` + played.name + `":{"stars":0,"takings":5,"round":1}}}`
 }
 
 test "saving keeps the records that another tab has set meanwhile" {
   set_time_limit(120s)
-  tab = open_muted("/?crowd=1")
+  tab = open_single(:friday)
   tab.store(
     :local,
     "records",
     `{"by_evening":{"tuesday":{"stars":3,"takings":600,"round":30},"friday":{"stars":1,"takings":2,"round":45}}}`,
     is_heard: false,
   )
-  sell_one_shell(tab, :friday)
+  sell_one_shell(tab)
   tab.reload()
   expect tab.texts(css(".choice small")) == [
     "Best takings ₹600 · longest round 30",
@@ -42,8 +32,7 @@ test "saving keeps the records that another tab has set meanwhile" {
 }
 
 test "when frames come slowly the evening slows too, so a stutter can't burst a shell" {
-  tab = open_muted("/?crowd=1")
-  tab.set_frame_rate(1)
+  tab = open_menu(frame_rate: 1)
   tab.click("Open the stall")
   wait(1500ms)
   tab.key_down("space")
@@ -58,8 +47,7 @@ test "when frames come slowly the evening slows too, so a stutter can't burst a 
 
 // Who is in the circle five seconds into each of two evenings in a row.
 fn two_crowds(address: Str) -> List<List<Text>> {
-  tab = open_muted(address)
-  tab.set_frame_rate(10)
+  tab = open_menu(address: address)
   tab.click("Open the stall")
   wait(5s)
   first = tab.texts(css(".tag text"))
@@ -81,10 +69,7 @@ test "without one, the crowd is different each time" {
 
 test "the evening goes on after nine, until the last person has left" {
   set_time_limit(120s)
-  tab = open_muted("/?crowd=1")
-  tab.set_frame_rate(10)
-  tab.click(role(:radio, "Diwali Night"))
-  tab.click("Open the stall")
+  tab = open_single(:diwali)
   wait(60_500ms)
   expect tab.texts(css(".clock dt, [role=timer]")) == ["Open until 9", "8:00 pm"]
   expect tab.attribute(css(".sands span"), "style") == "width: 50%;"
@@ -105,9 +90,7 @@ test "the evening goes on after nine, until the last person has left" {
 }
 
 test "a hold that a stutter cuts short isn't taken for a tap" {
-  tab = open_muted("/?crowd=1")
-  tab.set_frame_rate(10)
-  tab.click("Open the stall")
+  tab = open_single(:tuesday)
   wait(1s)
   tab.set_frame_rate(1)
   hold(tab, 700ms)
@@ -120,9 +103,7 @@ test "a hold that a stutter cuts short isn't taken for a tap" {
 
 // Kavya has been ready for long enough to complain of any skip.
 fn ready_at(rate: Int) -> BrowserTab {
-  tab = open_muted("/?crowd=1")
-  tab.set_frame_rate(10)
-  tab.click("Open the stall")
+  tab = open_single(:tuesday)
   wait(800ms)
   tab.set_frame_rate(rate)
   tab

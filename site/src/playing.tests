@@ -1,28 +1,52 @@
 // Helpers for the page tests.
-import test_tabs { BoundingBox, BrowserTab, css, open_blank_tab, wait }
+import test_tabs { BoundingBox, BrowserTab, css, open_blank_tab, role, wait }
 import ./game
+import ./rules/evening { Evening }
 
-// With the sound on, a test would have to run in Chromium, which is much slower.
-pub fn open_muted(address: Str) -> BrowserTab {
+// Opens the menu in a new tab, which shares its storage with any others.
+// - With the sound on or a touch screen, a test has to run in Chromium, which is much slower.
+// - `touch_screen` is a width and a height. Without one, the window is 1,280 by 800.
+// - Ten frames a second is the fewest at which an evening keeps its pace.
+pub fn open_menu(
+  address: Str = "/?crowd=1",
+  saved_week: Str? = none,
+  touch_screen: (Int, Int)? = none,
+  has_sound: Bool = false,
+  frame_rate: Int = 10,
+) -> BrowserTab {
   tab = open_blank_tab()
-  tab.store(:local, "muted", "true")
+  if touch_screen is some((width, height)) {
+    tab.add_touch_screen()
+    tab.resize(width, height)
+  }
+
+  if not has_sound { tab.store(:local, "muted", "true") }
+  if saved_week is not none { tab.store(:local, "week", saved_week) }
   tab.visit(address)
+  tab.set_frame_rate(frame_rate)
   tab
 }
 
-// In this crowd, Kavya the commuter is there from the start, at place 5. Golu the child takes
-// place 2 after 1.5 seconds, and Meena the auntie takes place 1 after 4 seconds.
-pub fn open_stall() -> BrowserTab {
-  tab = open_muted("/?crowd=1")
-  tab.set_frame_rate(100)
+// The first moment of a single evening, with crowd 1.
+pub fn open_single(evening: Evening) -> BrowserTab {
+  tab = open_menu()
+  tab.click(role(:radio, evening.title))
+  tab.click("Open the stall")
+  tab
+}
+
+// Quiet Tuesday at 0.1 seconds, with a frame for each tick. Kavya the commuter is there from the
+// start, at place 5. Golu the child takes place 2 after 1.5 seconds, and Meena the auntie takes
+// place 1 after 4 seconds.
+pub fn open_stall(touch_screen: (Int, Int)? = none, has_sound: Bool = false) -> BrowserTab {
+  tab = open_menu(touch_screen: touch_screen, has_sound: has_sound, frame_rate: 100)
   tab.click("Open the stall")
   wait(100ms)
   tab
 }
 
 pub fn open_at(phase: game.Phase) -> BrowserTab {
-  tab = open_muted("/?crowd=1")
-  tab.set_frame_rate(10)
+  tab = open_menu()
   if phase != :menu {
     tab.click(if phase == :shop { "Start a week" } else { "Open the stall" })
   }

@@ -1,7 +1,7 @@
 // A week's second try, on the page. The ticket's exact takings are in rules/saved_week.tests.
 import json
-import test_tabs { BrowserTab, css, open_tab, wait }
-import ./playing { click_when_ready, open_muted, take_advised_turn }
+import test_tabs { BrowserTab, css, wait }
+import ./playing { click_when_ready, open_menu, take_advised_turn }
 import ./rules/week { go_on, old_save, week_after }
 import ./weeks {
   buttons, carry_on, open_evening, open_shop, remembered, sell_one_shell, tonight, wait_for_summary,
@@ -27,8 +27,7 @@ fn box_now(tab: BrowserTab) -> Text { tab.texts(css(".cash-box .total dd")).join
 
 test "a lost Tuesday can be tried again once, and a new week has its own second try" {
   set_time_limit(120s)
-  tab = open_muted("/?crowd=1")
-  tab.set_frame_rate(10)
+  tab = open_menu()
   tab.click("Start a week")
   press_nothing(tab)
   expect tab.is_visible("The week is lost, ₹300 short of the ₹300 rent.")
@@ -168,8 +167,7 @@ test "a second try at Diwali can finish the week, and a first that finishes it g
 
 test "a week that was saved before there were second tries carries on, and has one" {
   set_time_limit(120s)
-  tab = open_muted("/")
-  tab.set_frame_rate(10)
+  tab = open_menu(address: "/")
   tab.store(:local, "week", old_save)
   tab.click("Carry on with Thursday")
   for note in [still_there, used] {
@@ -193,18 +191,12 @@ test "a single evening has no second try, even straight after a week's evening t
 
 const too_late = "Another tab has changed the week, so tonight can't be tried again."
 
-fn open_another_tab() -> BrowserTab {
-  tab = open_tab("/")
-  tab.set_frame_rate(10)
-  tab
-}
-
 test "a purchase in another tab ends the offer, even while it's asking, and spends no second try" {
   set_time_limit(120s)
   first = open_evening(week_after([1000]))
   wait_for_summary(first)
   first.click("Try tonight again")
-  second = open_another_tab()
+  second = open_menu(address: "/")
   carry_on(second)
   expect first.count(css("dialog")) == 1 and not first.is_visible(too_late)
   second.click("Buy Radio, ₹150")
@@ -229,7 +221,7 @@ test "a lost week stays lost once another tab has started a new one, even if tha
   set_time_limit(120s)
   first = open_evening(week_after([]))
   wait_for_summary(first)
-  second = open_another_tab()
+  second = open_menu(address: "/")
   second.click("Start a week")
   press_nothing(second)
   expect buttons(first) == ["Back to the menu"] and first.is_visible(too_late)
@@ -243,7 +235,7 @@ test "another tab's first try doesn't count as the second, unless it's started a
     ("Start the evening again", "A soggy sort of evening", "₹250"),
   )
   first = open_evening(week_after([1000]))
-  second = open_another_tab()
+  second = open_menu(address: "/")
   carry_on(second)
   second.click("Open the stall")
   second.press("p")

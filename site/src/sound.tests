@@ -1,12 +1,10 @@
 import test_tabs { BrowserTab, css, open_tab, wait }
-import ./playing { click_when_ready, eaten_by, feed, hold, open_at, open_muted }
+import ./playing { click_when_ready, eaten_by, feed, hold, open_at, open_menu, open_stall }
 
 with test_tabs
 
 test "the sound starts on, muting is remembered, and M undoes it" {
-  tab = open_tab("/?crowd=1")
-  tab.click("Open the stall")
-  wait(100ms)
+  tab = open_stall(has_sound: true)
   hold(tab, 500ms)
   wait(100ms)
   expect eaten_by(tab, "kavya") == 1
@@ -29,16 +27,8 @@ Listener is Speaker {
   }
 }
 
-fn open_with_sound() -> BrowserTab {
-  tab = open_tab("/?crowd=1")
-  tab.set_frame_rate(100)
-  tab.click("Open the stall")
-  wait(100ms)
-  tab
-}
-
 test "M silences a shell's notes, and M again brings them back" with Speaker = Listener {} {
-  tab = open_with_sound()
+  tab = open_stall(has_sound: true)
   for index, is_heard in [true, false, true] {
     since = Clock.now()
     feed(tab, "kavya", 900ms)
@@ -51,7 +41,7 @@ test "M silences a shell's notes, and M again brings them back" with Speaker = L
 
 test "muting in the middle of a tune stops the rest of it" with Speaker = Listener {} {
   mutes = each(false, true)
-  tab = open_with_sound()
+  tab = open_stall(has_sound: true)
 
   // The shell bursts at 1.8 seconds, to three notes that are 0.1 seconds apart.
   hold(tab, 1830ms)
@@ -63,7 +53,7 @@ test "muting in the middle of a tune stops the rest of it" with Speaker = Listen
 }
 
 test "a tune isn't cut short by the next one" with Speaker = Listener {} {
-  tab = open_with_sound()
+  tab = open_stall(has_sound: true)
   hold(tab, 1830ms)
   since = Clock.now()
 
@@ -88,7 +78,7 @@ test "no note starts while the game is muted, whenever and however that is"
   set_time_limit(120s)
   (switch, sounding) =
     each((Switch.key, 50ms), (Switch.key, 190ms), (Switch.button, 110ms), (Switch.other_tab, 150ms))
-  tab = open_with_sound()
+  tab = open_stall(has_sound: true)
   tab.set_frame_rate(50)
 
   // The sound goes off and on five times in each pour, through plates, mishaps and departures.
@@ -126,7 +116,7 @@ fn notes_after_pause(tab: BrowserTab, by_key: Bool, notes: fn() -> Int) -> (Int,
 test "a tab that another tab unmutes has the same notes as one that was never muted"
     with Speaker = Listener {} {
   (by_key, is_unmuted) = (each(false, true), each(true, false))
-  tab = open_muted("/?crowd=1")
+  tab = open_menu(frame_rate: 60)
   tab.click("Open the stall")
   tab.press("p")
   if is_unmuted { set_muted(tab, :other_tab, false) }

@@ -1,8 +1,9 @@
 // Presses that were meant for what was there before a summary, the pause or a question.
 import json
 import test_tabs { BrowserTab, becomes_true, css, role, wait }
+import ./playing { open_menu }
 import ./rules/week { old_save, week_after }
-import ./weeks { buttons, carry_on, open_on_phone, tonight, week_buttons }
+import ./weeks { buttons, carry_on, tonight, week_buttons }
 
 with test_tabs
 
@@ -50,7 +51,7 @@ fn let_it_close(tab: BrowserTab) {
 
 test "a finger that's down as the evening closes doesn't throw a lost week away" {
   set_time_limit(120s)
-  tab = open_on_phone(none, 360, 640)
+  tab = open_menu(touch_screen: (360, 640))
   tab.click("Start a week")
   play_to_last_moment(tab)
   put_down(tab, :finger, (100.0, 454.0))
@@ -74,7 +75,8 @@ test "a summary ignores a press that begins in its first second, and takes the n
     ("On to Thursday", ".shop", Pointer.finger, false),
     ("On to Thursday", ".shop", Pointer.mouse, true),
   )
-  tab = open_on_phone(if button == "On to Thursday" { wednesday() } else { none }, 360, 640)
+  saved = if button == "On to Thursday" { some(wednesday()) } else { none }
+  tab = open_menu(saved_week: saved, touch_screen: (360, 640))
   if button != "Play again" { tab.click(css(".week-offer button:first-child")) }
   play_to_last_moment(tab)
   let_it_close(tab)
@@ -101,7 +103,7 @@ test "a summary ignores a press that begins in its first second, and takes the n
 test "a finger that's filling a shell as the game pauses doesn't give the evening up" {
   set_time_limit(120s)
   (loses_focus, held_for) = (each(false, true), each(200ms, 3s))
-  tab = open_on_phone(wednesday(), 390, 844)
+  tab = open_menu(saved_week: wednesday(), touch_screen: (390, 844))
   carry_on(tab)
   wait(1s)
   tab.click("Open the stall")
@@ -117,7 +119,7 @@ test "a finger that's filling a shell as the game pauses doesn't give the evenin
 
 test "a slow second tap doesn't spend the second try" {
   set_time_limit(120s)
-  tab = open_on_phone(wednesday(), 360, 640)
+  tab = open_menu(saved_week: wednesday(), touch_screen: (360, 640))
   carry_on(tab)
   play_to_last_moment(tab)
   let_it_close(tab)
@@ -136,7 +138,7 @@ test "a slow second tap doesn't spend the second try" {
 
 test "a slow second tap doesn't replace the week" {
   set_time_limit(120s)
-  tab = open_on_phone(old_save, 844, 390)
+  tab = open_menu(saved_week: old_save, touch_screen: (844, 390))
   tap_at(tab, :finger, (500.0, 275.0))
   wait(600ms)
   tap_at(tab, :finger, (503.0, 273.0))
@@ -184,21 +186,21 @@ fn try_early_presses(tab: BrowserTab, pointer: Pointer, show: fn()) {
 
 test "no early press chooses anything on the pause, wherever it is and however long it's held" {
   set_time_limit(120s)
-  tab = open_on_phone(none, 390, 844)
+  tab = open_menu(touch_screen: (390, 844))
   tab.click("Open the stall")
   try_early_presses(tab, each(Pointer.all), () => tab.press("p"))
 }
 
 test "nor on the question before a new week" {
   set_time_limit(120s)
-  tab = open_on_phone(old_save, 844, 390)
+  tab = open_menu(saved_week: old_save, touch_screen: (844, 390))
   try_early_presses(tab, each(Pointer.all), () => tab.press_in("New week", "enter"))
 }
 
 test "nor on any button of a summary, or of its question" {
   set_time_limit(120s)
   is_week = each(true, false)
-  tab = open_on_phone(wednesday(), 1280, 800)
+  tab = open_menu(saved_week: wednesday(), touch_screen: (1280, 800))
   if is_week { carry_on(tab) }
   play_to_last_moment(tab)
   let_it_close(tab)
@@ -227,7 +229,7 @@ test "nor on any button of a summary, or of its question" {
 test "a press that begins just after the first second works, even straight after an early one" {
   set_time_limit(120s)
   (pointer, is_outside) = (each(Pointer.all), each(false, true))
-  tab = open_on_phone(none, 390, 844)
+  tab = open_menu(touch_screen: (390, 844))
   tab.click("Open the stall")
   for lasts in [0ms, 3s] {
     tab.press("p")
@@ -245,7 +247,7 @@ test "a press that begins just after the first second works, even straight after
 
 // Wednesday's last moment, on a phone that's held sideways.
 fn open_sideways() -> BrowserTab {
-  tab = open_on_phone(wednesday(), 640, 360)
+  tab = open_menu(saved_week: wednesday(), touch_screen: (640, 360))
   carry_on(tab)
   play_to_last_moment(tab)
   tab
@@ -336,7 +338,7 @@ test "after its first second, a summary's bills can be sorted and its help scrol
 
 test "the warning that nothing could be saved can be dismissed over the pause" {
   set_time_limit(120s)
-  tab = open_on_phone(none, 390, 844)
+  tab = open_menu(touch_screen: (390, 844))
   tab.click("Open the stall")
   tab.press("p")
   tab.store(:local, "muted", none)

@@ -1,13 +1,13 @@
 import json
 import test_tabs { css, wait }
-import ./playing { click_when_ready, hold, open_muted }
+import ./playing { click_when_ready, hold, open_menu }
 import ./rules/week { week_after }
-import ./weeks { open_evening, open_shop, open_with, tonight, wait_for_summary, week_buttons }
+import ./weeks { open_evening, open_shop, tonight, wait_for_summary, week_buttons }
 
 with test_tabs
 
 test "a week starts with an empty box, on the crowd in the address" {
-  tab = open_muted("/?crowd=1")
+  tab = open_menu(frame_rate: 60)
   expect week_buttons(tab) == ["Start a week"]
   tab.click("Start a week")
   expect tab.is_visible("Week 1 · evening 1 of 5") and tonight(tab) == ["Tuesday", "₹0", "₹300"]
@@ -21,7 +21,7 @@ test "a week starts with an empty box, on the crowd in the address" {
 
 test "a week keeps its number, whether it was drawn or given, and however large" {
   number = each("many", "9223372036854775807", "-5")
-  tab = open_muted("/?crowd={number}")
+  tab = open_menu(address: "/?crowd={number}")
   tab.click("Start a week")
   heading = tab.texts(css(".shop hgroup p"))
   expect (heading == ["Week {number} · evening 1 of 5"]) == (number != "many")
@@ -65,7 +65,7 @@ test "an evening that's restarted, given up or cut off counts for nothing, and c
 }
 
 test "the menu asks before a new week replaces the saved one" {
-  tab = open_with(week_after([712]), address: "/?crowd=9")
+  tab = open_menu(address: "/?crowd=9", saved_week: json.encode(week_after([712])))
   before = tab.stored(:local, "week")
   for is_escape in [true, false] {
     tab.click("New week")
@@ -82,7 +82,7 @@ test "the menu asks before a new week replaces the saved one" {
 }
 
 test "it asks too about a week that it hasn't yet heard of" {
-  tab = open_muted("/")
+  tab = open_menu(address: "/")
   before = json.encode(week_after([712]))
   tab.store(:local, "week", before, is_heard: false)
   tab.click("Start a week")
@@ -98,7 +98,7 @@ test "a shop whose week has ended in another tab gives way to the menu" {
 test "a damaged save means no week, and costs no record" {
   whole = json.encode(week_after([712]))
   damaged = each("soggy", "\{}", "[]", whole.replace("412", "9412"), whole.first_bytes(40))
-  tab = open_with(week_after([712]))
+  tab = open_menu(address: "/", saved_week: json.encode(week_after([712])))
   tab.store(:local, "records", `{"by_evening":{"friday":{"stars":2,"takings":1020,"round":31}}}`)
   tab.store(:local, "best_week", "720")
   tab.store(:local, "week", damaged)

@@ -1,16 +1,15 @@
 // Taps that are made while another finger is down, for which the browser sends no click.
 import json
 import test_tabs { BrowserTab, css, wait }
-import ./playing { eaten_by }
+import ./playing { eaten_by, open_menu }
 import ./rules/week { old_save, week_after }
-import ./weeks { carry_on, open_on_phone }
+import ./weeks { carry_on }
 
 with test_tabs
 
-fn open_with_sound() -> BrowserTab {
-  tab = open_on_phone(none, 390, 844)
-  tab.store(:local, "muted", "false")
-  tab.set_frame_rate(50)
+// A second into Quiet Tuesday, with the sound on.
+fn start_by_touch() -> BrowserTab {
+  tab = open_menu(touch_screen: (390, 844), has_sound: true, frame_rate: 50)
   tab.tap("Open the stall")
   wait(1s)
   tab
@@ -23,7 +22,7 @@ fn tap_with_second_finger(tab: BrowserTab, button: Str) {
 
 test "a second finger on Pause pauses, and puts the shell down" {
   set_time_limit(120s)
-  tab = open_with_sound()
+  tab = start_by_touch()
   tab.finger_down(css(".hold"), 100.0, 30.0)
   wait(400ms)
   tap_with_second_finger(tab, "Pause")
@@ -35,7 +34,7 @@ test "a second finger on Pause pauses, and puts the shell down" {
 
 test "a second finger on Mute switches once, while the pouring goes on" {
   set_time_limit(120s)
-  tab = open_with_sound()
+  tab = start_by_touch()
   tab.finger_down(css(".hold"), 100.0, 30.0)
   wait(400ms)
   tap_with_second_finger(tab, "Mute")
@@ -49,7 +48,7 @@ test "a second finger on Mute switches once, while the pouring goes on" {
 
 test "a tap counts once, whichever finger comes down first and whichever lifts first" {
   set_time_limit(120s)
-  tab = open_with_sound()
+  tab = start_by_touch()
   var is_muted = false
 
   // Finger 1 is on the scene, and finger 2 is on the button. The last tap is made alone.
@@ -68,7 +67,7 @@ test "a tap counts once, whichever finger comes down first and whichever lifts f
 
 test "a finger that slides off a button, slides on to it or is interrupted presses nothing" {
   set_time_limit(120s)
-  tab = open_with_sound()
+  tab = start_by_touch()
   tab.finger_down(css(".hold"), 100.0, 30.0)
   tab.finger_down("Pause", 20.0, 20.0, finger: 2)
   tab.finger_move("Pause", 20.0, 200.0, finger: 2)
@@ -99,7 +98,7 @@ test "the pause's buttons take a second finger, while the first is still down fr
     ("Start the evening again", css("[role=timer]", text: "7:00 pm")),
     ("Give up for tonight", css(".menu")),
   )
-  tab = open_with_sound()
+  tab = start_by_touch()
   tab.finger_down(css(".hold"), 100.0, 30.0)
   wait(400ms)
   tap_with_second_finger(tab, "Pause")
@@ -111,7 +110,7 @@ test "the pause's buttons take a second finger, while the first is still down fr
 test "so do a question's" {
   set_time_limit(120s)
   (button, heading) = each(("Keep it", "One More Pani Puri"), ("Replace it", "Tuesday"))
-  tab = open_on_phone(old_save, 390, 844)
+  tab = open_menu(saved_week: old_save, touch_screen: (390, 844))
   tab.finger_down(css(".hold-area"), 20.0, 20.0)
   tab.press_in("New week", "enter")
   tap_early_and_later(tab, button)
@@ -128,7 +127,8 @@ test "so do a summary's" {
     (none, "Play again", ".hold"),
     (none, "Choose an evening", ".menu"),
   )
-  tab = open_on_phone(takings.map(amount => json.encode(week_after([u32(amount)]))), 390, 844)
+  saved = takings.map(amount => json.encode(week_after([u32(amount)])))
+  tab = open_menu(saved_week: saved, touch_screen: (390, 844))
   if takings is not none { carry_on(tab) }
   wait(1s)
   tab.click("Open the stall")

@@ -1,7 +1,7 @@
 // Helpers for the page tests of a week.
 import json
-import test_tabs { BrowserTab, css, open_blank_tab, wait }
-import ./playing { hold }
+import test_tabs { BrowserTab, css, wait }
+import ./playing { hold, open_menu }
 import ./rules/people { Person }
 import ./rules/plate { Farewell }
 import ./rules/week { Week, bill_for, go_on, week_after }
@@ -13,32 +13,11 @@ pub fn wednesday_after(leavers: [(Person, Farewell)]) -> Week {
   week
 }
 
-// The menu, in a browser that has saved this week.
-pub fn open_with(week: Week, address: Str = "/") -> BrowserTab {
-  tab = open_blank_tab()
-  tab.store(:local, "muted", "true")
-  tab.store(:local, "week", json.encode(week))
-  tab.visit(address)
-  tab.set_frame_rate(10)
-  tab
-}
-
-// The same on a touch screen. A single evening, or a new week, has crowd 1.
-pub fn open_on_phone(saved: Str?, width: Int, height: Int) -> BrowserTab {
-  tab = open_blank_tab()
-  tab.add_touch_screen()
-  tab.resize(width, height)
-  tab.store(:local, "muted", "true")
-  tab.store(:local, "week", saved)
-  tab.visit("/?crowd=1")
-  tab.set_frame_rate(10)
-  tab
-}
-
 pub fn carry_on(tab: BrowserTab) { tab.click(css(".carry-on")) }
 
+// The address has no crowd, so only the week itself can say who comes.
 pub fn open_shop(week: Week) -> BrowserTab {
-  tab = open_with(week)
+  tab = open_menu(address: "/", saved_week: json.encode(week))
   carry_on(tab)
   tab
 }

@@ -1,6 +1,6 @@
 import json
 import test_tabs { BrowserTab, css, open_tab, wait }
-import ../playing { click_when_ready, hold, numbers, open_muted, take_advised_turn }
+import ../playing { click_when_ready, hold, numbers, open_menu, take_advised_turn }
 import ../rules/week { week_after }
 import ../weeks {
   buttons, carry_on, open_evening, remembered, sell_one_shell, tonight, wait_for_summary,
@@ -13,8 +13,7 @@ fn sum(tab: BrowserTab) -> List<Text> { tab.texts(css(".cash-box dd")) }
 
 test "pressing nothing on Tuesday loses the week, ₹300 short" {
   set_time_limit(120s)
-  tab = open_muted("/?crowd=1")
-  tab.set_frame_rate(10)
+  tab = open_menu()
   tab.click("Start a week")
   tab.click("Open the stall")
   wait_for_summary(tab)
@@ -64,8 +63,7 @@ test "a good Tuesday puts its takings and its stars in the box, and leads on to 
 test "Diwali's rent finishes the week, and the menu keeps the best apart from Diwali's own record" {
   set_time_limit(120s)
   records = `{"by_evening":{"diwali":{"stars":0,"takings":1,"round":0}}}`
-  tab = open_muted("/")
-  tab.set_frame_rate(10)
+  tab = open_menu(address: "/")
   tab.store(:local, "records", records)
   for left in [720, 500] {
     tab.store(:local, "week", json.encode(week_after([u32(895 + left), 700, 700, 700])))
@@ -87,8 +85,7 @@ test "when two tabs play the same Wednesday at once, only the first to close cou
   first = open_evening(week_after([1000]))
   wait(200ms)
   hold(first, 1s)
-  second = open_tab("/")
-  second.set_frame_rate(10)
+  second = open_menu(address: "/")
   carry_on(second)
   second.click("Open the stall")
   wait(10s)
@@ -107,8 +104,7 @@ test "when two tabs play the same Wednesday at once, only the first to close cou
 
 test "an evening doesn't count for a new week that has the same number" {
   set_time_limit(120s)
-  first = open_muted("/?crowd=1")
-  first.set_frame_rate(10)
+  first = open_menu()
   first.click("Start a week")
   first.click("Open the stall")
   second = open_tab("/?crowd=1")

@@ -1,19 +1,11 @@
 import test_tabs { BoundingBox, BrowserTab, css, role, wait }
-import ../playing { eaten_by, hold, is_within_sides, numbers, open_muted, take_advised_turn }
+import ../playing { eaten_by, hold, is_within_sides, numbers, open_single, take_advised_turn }
 
 with test_tabs
 
-fn open_on_phone(evening: Str) -> BrowserTab {
-  tab = open_muted("/?crowd=1")
-  tab.resize(390, 800)
-  tab.set_frame_rate(10)
-  tab.click(role(:radio, evening))
-  tab.click("Open the stall")
-  tab
-}
-
 test "a phone shows the takings, the longest round and the plates asked for" {
-  tab = open_on_phone("Quiet Tuesday")
+  tab = open_single(:tuesday)
+  tab.resize(390, 800)
   hold(tab, 900ms)
   wait(1080ms)
   expect tab.texts(css(".goal-strip small")) == ["Takings", "Longest round", "More plates"]
@@ -37,7 +29,8 @@ fn shown_goals(tab: BrowserTab) -> (List<Text>, List<Text>) {
 
 test "the goals agree with the wide panel and the top bar all evening, and then with the summary" {
   set_time_limit(5m)
-  tab = open_on_phone("Friday Market")
+  tab = open_single(:friday)
+  tab.resize(390, 800)
   var shown = shown_goals(tab)
   while tab.count(css(".hold")) > 0 {
     shown = shown_goals(tab)
@@ -57,7 +50,8 @@ test "the goals agree with the wide panel and the top bar all evening, and then 
 }
 
 test "a finger on the goals fills a shell" {
-  tab = open_on_phone("Quiet Tuesday")
+  tab = open_single(:tuesday)
+  tab.resize(390, 800)
   tab.finger_down(css(".goal-strip"), 100.0, 15.0)
   wait(450ms)
 
@@ -78,7 +72,8 @@ const sizes = [
 
 test "the goals are on screen once and cover nothing, with a full circle in any window" {
   set_time_limit(5m)
-  tab = open_on_phone("Diwali Night")
+  tab = open_single(:diwali)
+  tab.resize(390, 800)
   for _ in 0..100 {
     if tab.count(css(".eater")) < 6 { hold(tab, 1s) }
   }

@@ -1,7 +1,8 @@
+import json
 import test_tabs { BrowserTab, css, wait }
-import ../playing { open_stall }
+import ../playing { open_menu, open_stall }
 import ../rules/week { week_after }
-import ../weeks { open_evening, open_with, tonight }
+import ../weeks { open_evening, tonight }
 
 with test_tabs
 
@@ -33,7 +34,7 @@ test "so do a summary's, and then its question's" {
 test "keys press the buttons at once" {
   set_time_limit(120s)
   key = each("space", "enter")
-  tab = open_with(week_after([1000]))
+  tab = open_menu(address: "/", saved_week: json.encode(week_after([1000])))
   for button in ["New week", "Replace it", "Open the stall"] { tab.press_in(button, key) }
   tab.press("p")
   tab.press_in("Start the evening again", key)

@@ -1,14 +1,13 @@
-import test_tabs { BrowserTab, css, role, wait }
-import ../playing { hold, is_within_sides, open_muted }
+import test_tabs { BrowserTab, css, wait }
+import ../playing { hold, is_within_sides, open_single }
+import ../rules/evening { Evening }
 
 with test_tabs
 
 test "a phone shows how each person left, without scrolling sideways" {
   set_time_limit(120s)
-  tab = open_muted("/?crowd=1")
+  tab = open_single(:tuesday)
   tab.resize(360, 640)
-  tab.set_frame_rate(10)
-  tab.click("Open the stall")
   wait(121s)
   names = tab.texts(css("tbody tr > :first-child"))
   expect names.size == 11 and names[..3] == ["Kavya", "Golu", "Meena"]
@@ -22,10 +21,7 @@ test "a phone shows how each person left, without scrolling sideways" {
 
 test "every part of every bill can be read at any width from 360 pixels" {
   set_time_limit(120s)
-  tab = open_muted("/?crowd=1")
-  tab.set_frame_rate(10)
-  tab.click(role(:radio, "Diwali Night"))
-  tab.click("Open the stall")
+  tab = open_single(:diwali)
 
   // Gurdeep has the longest name. He eats a plate after nine, which earns the longest farewell.
   wait(122s)
@@ -62,11 +58,8 @@ fn is_last_bill_in_view(tab: BrowserTab) -> Bool {
 
 test "the summary says that there are more bills just while the last is out of view" {
   set_time_limit(120s)
-  (evening, bills, fit_a_laptop) = each(("Friday Market", 15, true), ("Diwali Night", 20, false))
-  tab = open_muted("/?crowd=1")
-  tab.set_frame_rate(10)
-  tab.click(role(:radio, evening))
-  tab.click("Open the stall")
+  (evening, bills, fit_a_laptop) = each((Evening.friday, 15, true), (Evening.diwali, 20, false))
+  tab = open_single(evening)
   wait(135s)
   expect tab.texts(css(".more")) == ["More bills below, {bills} in all"]
   for (width, height) in [(1280, 800), (1280, 500), (900, 700), (360, 640), (640, 360)] {

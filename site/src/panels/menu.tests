@@ -1,7 +1,7 @@
+import json
 import test_tabs { css, open_blank_tab, open_tab, role, wait }
-import ../playing { open_muted }
+import ../playing { open_menu }
 import ../rules/week { week_after }
-import ../weeks { open_with }
 
 with test_tabs
 
@@ -16,7 +16,7 @@ test "the chosen evening is the one that's played, with its own goals" {
 }
 
 test "Friday has a crowd and goals of its own" {
-  tab = open_muted("/")
+  tab = open_menu(address: "/")
   expect tab.texts(css(".choice:nth-of-type(2) small")) == ["Up to 5 at once, for two minutes"]
   tab.click(role(:radio, "Friday Market"))
   tab.click("Open the stall")
@@ -25,7 +25,7 @@ test "Friday has a crowd and goals of its own" {
 }
 
 test "the menu gives the chosen evening's targets, and says that stars don't add up" {
-  tab = open_muted("/")
+  tab = open_menu(address: "/")
   tab.resize(390, 800)
   expect tab.texts(css(".targets li")) == ["Take ₹500", "Round of 25", "6 more plates"]
   tab.click(role(:radio, "Diwali Night"))
@@ -35,7 +35,7 @@ test "the menu gives the chosen evening's targets, and says that stars don't add
 
 test "the whole menu is in view, from its title to its buttons" {
   set_time_limit(120s)
-  tab = open_muted("/")
+  tab = open_menu(address: "/")
   tab.click(role(:radio, "Diwali Night"))
   for (width, height) in [(360, 640), (640, 360), (800, 390), (800, 481), (1280, 672)] {
     tab.resize(width, height)
@@ -74,7 +74,7 @@ test "records that can't be read don't stop the game" {
 
 test "the whole menu is in view with a week to carry on, and a best week" {
   set_time_limit(120s)
-  tab = open_with(week_after([712]))
+  tab = open_menu(address: "/", saved_week: json.encode(week_after([712])))
   tab.store(:local, "best_week", "1720")
   for (width, height) in [
     (360, 640), (640, 360), (704, 360), (800, 481), (800, 561), (1280, 672), (1280, 784),

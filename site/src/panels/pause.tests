@@ -1,4 +1,4 @@
-import test_tabs { becomes_true, css, open_blank_tab, open_tab, role, wait }
+import test_tabs { becomes_true, css, open_tab, role, wait }
 import ../playing { click_when_ready, eaten_by, hold, open_stall, whose_turn }
 
 with test_tabs
@@ -175,10 +175,7 @@ test "a mouse or a finger can't skip for half a second after a pause, and then i
   set_time_limit(120s)
   is_touch = each(false, true)
   gap = each(100, 450, 650)
-  tab = open_blank_tab()
-  if is_touch { tab.add_touch_screen() }
-  tab.visit("/?crowd=1")
-  tab.click("Open the stall")
+  tab = open_stall(touch_screen: if is_touch { (1280, 800) } else { none }, has_sound: true)
   wait(1s)
   tab.press("p")
   wait(1s)

@@ -1,6 +1,6 @@
 import json
 import test_tabs { BrowserTab, css, open_tab, role, wait }
-import ../playing { click_when_ready, advice }
+import ../playing { advice, click_when_ready }
 import ../rules/week { week_after }
 import ../weeks { carry_on, open_evening, open_shop, tonight, wait_for_summary }
 

@@ -1,6 +1,6 @@
 import test_tabs { BrowserTab, becomes_true, css, role, wait }
 import ../playing {
-  click_when_ready, feed, hold, numbers, open_muted, open_stall, take_advised_turn,
+  click_when_ready, feed, hold, numbers, open_single, open_stall, take_advised_turn,
 }
 
 with test_tabs
@@ -88,10 +88,7 @@ fn met(score: [Int], targets: [Int]) -> List<Int> {
 
 test "Diwali is judged by its own goals, during play and afterward" {
   set_time_limit(120s)
-  tab = open_muted("/?crowd=1")
-  tab.set_frame_rate(10)
-  tab.click(role(:radio, "Diwali Night"))
-  tab.click("Open the stall")
+  tab = open_single(:diwali)
   expect tab.attribute(css(".goals li:first-child progress"), "max") == "750"
 
   // The player stops at the first star, and lets the evening run out.

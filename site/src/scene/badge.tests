@@ -1,5 +1,5 @@
 import test_tabs { css, wait }
-import ../playing { click_when_ready, advice, part_of }
+import ../playing { advice, click_when_ready, part_of }
 import ../rules/plate { Farewell }
 import ../weeks { carry_on, open_evening, open_shop, remembered, wait_for_summary, wednesday_after }
 

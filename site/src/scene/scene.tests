@@ -1,5 +1,5 @@
 import test_tabs { css, role, wait }
-import ../playing { hold, open_muted, open_stall }
+import ../playing { hold, open_menu, open_single, open_stall }
 
 with test_tabs
 
@@ -22,7 +22,7 @@ test "the arrowhead points right to Golu, and then left to Kavya" {
 }
 
 test "Friday has bunting, and none of Diwali's lamps" {
-  tab = open_muted("/")
+  tab = open_menu(address: "/")
   expect tab.count(css(".lamp")) == 18 and tab.count(css(".flag")) == 0
   tab.click(role(:radio, "Friday Market"))
   tab.click("Open the stall")
@@ -30,10 +30,7 @@ test "Friday has bunting, and none of Diwali's lamps" {
 }
 
 test "the line is drawn with a figure for each person in it" {
-  tab = open_muted("/?crowd=1")
-  tab.set_frame_rate(10)
-  tab.click(role(:radio, "Diwali Night"))
-  tab.click("Open the stall")
+  tab = open_single(:diwali)
   expect tab.count(css(".in-line")) == 0
   while tab.count(css(".in-line")) < 2 and tab.count(css(".hold")) > 0 {
     hold(tab, 1s)
