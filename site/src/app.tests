@@ -1,10 +1,10 @@
 import json
 import test_tabs { BrowserTab, css, wait }
-import ./playing { open_menu }
+import ./playing { is_in_view, open_menu, wait_for_summary }
 import ./rules/people { Person }
 import ./rules/plate { Farewell }
 import ./rules/week { old_save, week_after }
-import ./weeks { buttons, open_evening, open_shop, tonight, wait_for_summary, wednesday_after }
+import ./weeks { buttons, open_evening, open_shop, tonight, wednesday_after }
 
 with test_tabs
 
@@ -14,9 +14,7 @@ test "the controls fit a phone, whichever way it's held" {
   tab.resize(width, height)
   tab.click("Open the stall")
   for part in [".hold", ".stage", ".top-bar dl", ".top-bar button:last-child"] {
-    box = tab.bounding_box(css(part))
-    expect box.x >= 0.0 and box.x + box.width <= F64(width)
-    expect box.y >= 0.0 and box.y + box.height <= F64(height)
+    expect tab.count(css(part)) == 1 and is_in_view(tab, part, width, height)
   }
 }
 
@@ -41,14 +39,6 @@ test "no run of clicks and keys breaks the page" {
 test "nor does one that starts in a week's shop" {
   set_time_limit(120s)
   open_shop(week_after([1000])).run_random_steps(60)
-}
-
-fn is_in_view(tab: BrowserTab, parts: Str, width: Int, height: Int) -> Bool {
-  boxes = tab.bounding_boxes(css(parts))
-  not boxes.is_empty()
-    and boxes.all(
-      box => 0.0 <= box.x <= F64(width) - box.width and 0.0 <= box.y <= F64(height) - box.height
-    )
 }
 
 test "the whole shop is in view, even when everyone is a regular or a doubter" {

@@ -1,6 +1,7 @@
 import test_tabs { BrowserTab, becomes_true, css, wait }
-import ./playing { click_when_ready, hold, open_menu, open_single }
-import ./weeks { sell_one_shell }
+import ./playing {
+  click_when_ready, hold, open_menu, open_single, sell_one_shell, wait_for_summary,
+}
 
 with test_tabs
 
@@ -83,7 +84,7 @@ test "the evening goes on after nine, until the last person has left" {
 
   // He takes 10.8 seconds over a brimming shell, and then waits 8.
   hold(tab, 1300ms)
-  wait(20s)
+  wait_for_summary(tab, within: 20s)
   expect tab.texts(css(".summary header p")) == ["Diwali Night"]
   expect tab.texts(css(".sums dd")) == ["₹5", "₹0", "₹5"]
   expect tab.texts(css("figcaption span")) == ["7:00 pm", "Your round, which reached 1", "9:22 pm"]

@@ -1,5 +1,5 @@
 // Helpers for the page tests.
-import test_tabs { BoundingBox, BrowserTab, css, open_blank_tab, role, wait }
+import test_tabs { BoundingBox, BrowserTab, becomes_true, css, open_blank_tab, role, wait }
 import ./game
 import ./rules/evening { Evening }
 
@@ -52,7 +52,7 @@ pub fn open_at(phase: game.Phase) -> BrowserTab {
   }
 
   if phase == :paused { tab.click("Pause") }
-  if phase == :over { wait(121s) }
+  if phase == :over { wait_for_summary(tab, within: 120s) }
   expect tab.is_visible("Play again") == (phase == :over)
   tab
 }
@@ -70,6 +70,36 @@ pub fn hold(tab: BrowserTab, time: Duration) {
   wait(20ms)
 }
 
+// Opens the stall, and presses nothing until a tenth of a second before it closes.
+pub fn play_to_last_moment(tab: BrowserTab) {
+  wait(1s)
+  tab.click("Open the stall")
+  wait(119_900ms)
+  expect tab.count(css(".summary")) == 0
+}
+
+// Presses nothing until the summary appears, which it must do `within` this long, and then until
+// it's `age` old. By default its first second is over, so its buttons can be clicked.
+pub fn wait_for_summary(tab: BrowserTab, within: Duration = 135s, age: Duration = 1s) {
+  deadline = Clock.now() + within
+
+  // Looking after every frame is slow, and no evening closes before nine.
+  while tab.texts(role(:timer)).any(time => time < "8:55 pm") {
+    wait(5s)
+    expect Clock.now() < deadline
+  }
+
+  expect becomes_true(deadline - Clock.now(), () => tab.count(css(".summary")) == 1)
+  wait(age)
+}
+
+// Serves one shell, which is ₹5 and a round of 1, and lets the evening run out.
+pub fn sell_one_shell(tab: BrowserTab) {
+  wait(200ms)
+  hold(tab, 1s)
+  wait_for_summary(tab)
+}
+
 pub fn whose_turn(tab: BrowserTab) -> List<Text> { tab.texts(css(".turn .tag text")) }
 
 pub fn advice(tab: BrowserTab) -> List<Text> { tab.texts(css(".hold strong")) }
@@ -83,6 +113,12 @@ pub fn feed(tab: BrowserTab, person: Str, time: Duration) {
   while tab.count(part_of(person, ".face-chewing")) > 0 { wait(100ms) }
   while tab.count(css(".turn[data-person={person}]")) == 0 { tab.press("space") }
   hold(tab, time)
+}
+
+// All that the selector matches is inside a window of this size. The test fails if nothing does.
+pub fn is_in_view(tab: BrowserTab, parts: Str, width: Int, height: Int) -> Bool {
+  tab.bounding_boxes(css(parts))
+    .all(box => 0.0 <= box.x <= F64(width) - box.width and 0.0 <= box.y <= F64(height) - box.height)
 }
 
 pub fn is_within_sides(inner: BoundingBox, outer: BoundingBox) -> Bool {

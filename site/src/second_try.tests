@@ -1,11 +1,12 @@
 // A week's second try, on the page. The ticket's exact takings are in rules/saved_week.tests.
 import json
 import test_tabs { BrowserTab, css, wait }
-import ./playing { click_when_ready, open_menu, take_advised_turn }
+import ./playing {
+  click_when_ready, open_menu, sell_one_shell, take_advised_turn, wait_for_summary,
+}
 import ./rules/week { go_on, old_save, week_after }
 import ./weeks {
-  buttons, carry_on, open_evening, open_shop, remembered, sell_one_shell, tonight, wait_for_summary,
-  wednesday_after, week_buttons,
+  buttons, carry_on, open_evening, open_shop, remembered, tonight, wednesday_after, week_buttons,
 }
 
 with test_tabs

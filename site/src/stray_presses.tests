@@ -1,7 +1,7 @@
 // Presses that were meant for what was there before a summary, the pause or a question.
 import json
 import test_tabs { BrowserTab, becomes_true, css, role, wait }
-import ./playing { open_menu }
+import ./playing { is_in_view, open_menu, play_to_last_moment, wait_for_summary }
 import ./rules/week { old_save, week_after }
 import ./weeks { buttons, carry_on, tonight, week_buttons }
 
@@ -36,27 +36,13 @@ fn middles(tab: BrowserTab, target: Str) -> List<Point> {
 
 fn wednesday() -> Text { json.encode(week_after([1557])) }
 
-// Opens the stall, and presses nothing until a tenth of a second before it closes.
-fn play_to_last_moment(tab: BrowserTab) {
-  wait(1s)
-  tab.click("Open the stall")
-  wait(119_900ms)
-  expect tab.count(css(".summary")) == 0
-}
-
-fn let_it_close(tab: BrowserTab) {
-  wait(100ms)
-  expect tab.count(css(".summary")) == 1
-}
-
 test "a finger that's down as the evening closes doesn't throw a lost week away" {
   set_time_limit(120s)
   tab = open_menu(touch_screen: (360, 640))
   tab.click("Start a week")
   play_to_last_moment(tab)
   put_down(tab, :finger, (100.0, 454.0))
-  let_it_close(tab)
-  wait(each(300ms, 3s))
+  wait_for_summary(tab, within: 100ms, age: each(300ms, 3s))
   lift(tab, :finger)
   expect tab.texts(css("h1")) == ["The week is lost"]
   expect buttons(tab) == ["Back to the menu", "Try tonight again"]
@@ -79,7 +65,7 @@ test "a summary ignores a press that begins in its first second, and takes the n
   tab = open_menu(saved_week: saved, touch_screen: (360, 640))
   if button != "Play again" { tab.click(css(".week-offer button:first-child")) }
   play_to_last_moment(tab)
-  let_it_close(tab)
+  wait_for_summary(tab, within: 100ms, age: 0s)
   (at, screen) = (middles(tab, button)[0], tab.screen())
   for gap in [100ms, 700ms] {
     wait(gap)
@@ -122,8 +108,7 @@ test "a slow second tap doesn't spend the second try" {
   tab = open_menu(saved_week: wednesday(), touch_screen: (360, 640))
   carry_on(tab)
   play_to_last_moment(tab)
-  let_it_close(tab)
-  wait(2s)
+  wait_for_summary(tab, within: 100ms, age: 2s)
   for _ in 0..2 {
     tap_at(tab, :finger, (258.0, 410.0))
     expect tab.texts(css("dialog h2")) == ["Use your second try?"]
@@ -203,7 +188,7 @@ test "nor on any button of a summary, or of its question" {
   tab = open_menu(saved_week: wednesday(), touch_screen: (1280, 800))
   if is_week { carry_on(tab) }
   play_to_last_moment(tab)
-  let_it_close(tab)
+  wait_for_summary(tab, within: 100ms, age: 0s)
   before = state_of(tab)
 
   // These include the headings that sort the bills.
@@ -268,8 +253,7 @@ test "a Space that's left over from play doesn't scroll the summary, and a new o
   is_held = each(false, true)
   tab = open_sideways()
   if is_held { tab.key_down("space") }
-  let_it_close(tab)
-  wait(300ms)
+  wait_for_summary(tab, within: 100ms, age: 300ms)
   if not is_held { tab.press("space") }
   for _ in 0..9 {
     wait(300ms)
@@ -279,8 +263,8 @@ test "a Space that's left over from play doesn't scroll the summary, and a new o
   if is_held { tab.key_up("space") }
   expect not has_scrolled(tab)
   expect tab.texts(css(".cash-box .total > *")) == ["In the box now", "₹807"]
-  parts = tab.bounding_boxes(css(".cash-box .total, .summary .actions button"))
-  expect parts.size == 4 and parts.all(box => 0.0 <= box.y <= 360.0 - box.height)
+  parts = ".cash-box .total, .summary .actions button"
+  expect tab.count(css(parts)) == 4 and is_in_view(tab, parts, 640, 360)
   tab.press("space")
   expect has_scrolled(tab)
 }
@@ -288,7 +272,7 @@ test "a Space that's left over from play doesn't scroll the summary, and a new o
 test "no early Space scrolls a summary, wherever the focus is and however long it's held" {
   set_time_limit(120s)
   tab = open_sideways()
-  let_it_close(tab)
+  wait_for_summary(tab, within: 100ms, age: 0s)
 
   // A stray press may have taken the focus from the heading, on the summary or beside it.
   spots = middles(tab, css("h1, .cash-box, .way-on .primary")) + [(3.0, 3.0)]
@@ -318,8 +302,7 @@ test "no early Space scrolls a summary, wherever the focus is and however long i
 test "after its first second, a summary's bills can be sorted and its help scrolled" {
   set_time_limit(120s)
   tab = open_sideways()
-  let_it_close(tab)
-  wait(1s)
+  wait_for_summary(tab, within: 100ms)
   tab.resize(1280, 500)
   tab.click(css("thead th:first-child button"))
   names = tab.texts(css("tbody tr > :first-child"))

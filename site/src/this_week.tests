@@ -1,8 +1,8 @@
 import json
 import test_tabs { css, wait }
-import ./playing { click_when_ready, hold, open_menu }
+import ./playing { click_when_ready, hold, open_menu, wait_for_summary }
 import ./rules/week { week_after }
-import ./weeks { open_evening, open_shop, tonight, wait_for_summary, week_buttons }
+import ./weeks { open_evening, open_shop, tonight, week_buttons }
 
 with test_tabs
 

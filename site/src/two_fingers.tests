@@ -1,7 +1,7 @@
 // Taps that are made while another finger is down, for which the browser sends no click.
 import json
 import test_tabs { BrowserTab, css, wait }
-import ./playing { eaten_by, open_menu }
+import ./playing { eaten_by, open_menu, play_to_last_moment, wait_for_summary }
 import ./rules/week { old_save, week_after }
 import ./weeks { carry_on }
 
@@ -130,11 +130,9 @@ test "so do a summary's" {
   saved = takings.map(amount => json.encode(week_after([u32(amount)])))
   tab = open_menu(saved_week: saved, touch_screen: (390, 844))
   if takings is not none { carry_on(tab) }
-  wait(1s)
-  tab.click("Open the stall")
-  wait(119_900ms)
+  play_to_last_moment(tab)
   tab.finger_down(css(".hold"), 100.0, 30.0)
-  wait(100ms)
+  wait_for_summary(tab, within: 100ms, age: 0s)
   tap_early_and_later(tab, button)
   expect tab.count(css(leads_to)) == 1
 }

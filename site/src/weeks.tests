@@ -1,7 +1,7 @@
 // Helpers for the page tests of a week.
 import json
-import test_tabs { BrowserTab, css, wait }
-import ./playing { hold, open_menu }
+import test_tabs { BrowserTab, css }
+import ./playing { open_menu }
 import ./rules/people { Person }
 import ./rules/plate { Farewell }
 import ./rules/week { Week, bill_for, go_on, week_after }
@@ -38,20 +38,3 @@ pub fn week_buttons(tab: BrowserTab) -> List<Text> { tab.texts(css(".week-offer 
 
 // The summary's buttons.
 pub fn buttons(tab: BrowserTab) -> List<Text> { tab.texts(css(".summary .actions button")) }
-
-// Serves one shell, which takes ₹5, and lets the evening run out.
-pub fn sell_one_shell(tab: BrowserTab) {
-  wait(200ms)
-  hold(tab, 1s)
-  wait_for_summary(tab)
-}
-
-// Waits out its first second too, so that its buttons can be clicked.
-pub fn wait_for_summary(tab: BrowserTab) {
-  for _ in 0..30 {
-    if tab.count(css(".summary")) > 0 { return wait(1s) }
-    wait(5s)
-  }
-
-  panic("the evening never closed")
-}

@@ -1,11 +1,10 @@
 import json
 import test_tabs { BrowserTab, css, open_tab, wait }
-import ../playing { click_when_ready, hold, numbers, open_menu, take_advised_turn }
-import ../rules/week { week_after }
-import ../weeks {
-  buttons, carry_on, open_evening, remembered, sell_one_shell, tonight, wait_for_summary,
-  week_buttons,
+import ../playing {
+  click_when_ready, hold, numbers, open_menu, sell_one_shell, take_advised_turn, wait_for_summary,
 }
+import ../rules/week { week_after }
+import ../weeks { buttons, carry_on, open_evening, remembered, tonight, week_buttons }
 
 with test_tabs
 

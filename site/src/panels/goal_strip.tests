@@ -1,5 +1,5 @@
-import test_tabs { BoundingBox, BrowserTab, css, role, wait }
-import ../playing { eaten_by, hold, is_within_sides, numbers, open_single, take_advised_turn }
+import test_tabs { BrowserTab, css, role, wait }
+import ../playing { eaten_by, hold, is_in_view, numbers, open_single, take_advised_turn }
 
 with test_tabs
 
@@ -81,9 +81,8 @@ test "the goals are on screen once and cover nothing, with a full circle in any 
   expect tab.count(css(".eater")) == 6
   for (width, height) in sizes {
     tab.resize(width, height)
-    window = BoundingBox { x: 0.0, y: 0.0, width: F64(width), height: F64(height) }
     goals = tab.bounding_box(css(".goal-strip, .goals"))
-    expect is_within_sides(goals, window) and 0.0 <= goals.y <= window.height - goals.height
+    expect is_in_view(tab, ".goal-strip, .goals", width, height)
     expect tab.texts(css(".goal-strip li, .goals li")).size == 3
     expect not tab.overflows_horizontally(css("html, .goal-strip, .goals"))
     others = tab.bounding_boxes(css(".eater, .timer, .tag, button, .top-bar dl"))

@@ -1,6 +1,6 @@
 import json
 import test_tabs { BrowserTab, css, wait }
-import ../playing { open_menu, open_stall }
+import ../playing { open_menu, open_stall, wait_for_summary }
 import ../rules/week { week_after }
 import ../weeks { open_evening, tonight }
 
@@ -25,7 +25,7 @@ test "the pause's buttons look unready for a second, each time that it appears" 
 test "so do a summary's, and then its question's" {
   set_time_limit(120s)
   tab = open_evening(week_after([1000]))
-  wait(120s)
+  wait_for_summary(tab, within: 120s, age: 0s)
   expect_unready_for_a_second(tab, ".summary button")
   tab.click("Try tonight again")
   expect_unready_for_a_second(tab, "dialog button")
@@ -38,7 +38,7 @@ test "keys press the buttons at once" {
   for button in ["New week", "Replace it", "Open the stall"] { tab.press_in(button, key) }
   tab.press("p")
   tab.press_in("Start the evening again", key)
-  wait(120s)
+  wait_for_summary(tab, within: 120s, age: 0s)
   expect tab.count(css(".unready .summary")) == 1
   for button in ["Try tonight again", "Yes, try again"] { tab.press_in(button, key) }
   expect tonight(tab) == ["Tuesday", "₹0", "₹300"]

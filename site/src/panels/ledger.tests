@@ -1,5 +1,5 @@
 import test_tabs { BrowserTab, css, wait }
-import ../playing { hold, is_within_sides, open_single }
+import ../playing { hold, is_within_sides, open_single, wait_for_summary }
 import ../rules/evening { Evening }
 
 with test_tabs
@@ -8,7 +8,7 @@ test "a phone shows how each person left, without scrolling sideways" {
   set_time_limit(120s)
   tab = open_single(:tuesday)
   tab.resize(360, 640)
-  wait(121s)
+  wait_for_summary(tab, within: 121s)
   names = tab.texts(css("tbody tr > :first-child"))
   expect names.size == 11 and names[..3] == ["Kavya", "Golu", "Meena"]
   expect tab.texts(css("tbody tr")) == names.map(name => "{name} 0 0 ₹0 ₹0 Walked off")
@@ -30,7 +30,7 @@ test "every part of every bill can be read at any width from 360 pixels" {
     wait(9s)
   }
 
-  wait(5s)
+  wait_for_summary(tab, within: 5s)
   rows = tab.texts(css("tbody tr"))
   expect rows.size == 20 and rows[19] == "Gurdeep 3 0 ₹15 ₹3 Stayed to the end"
 
@@ -60,7 +60,7 @@ test "the summary says that there are more bills just while the last is out of v
   set_time_limit(120s)
   (evening, bills, fit_a_laptop) = each((Evening.friday, 15, true), (Evening.diwali, 20, false))
   tab = open_single(evening)
-  wait(135s)
+  wait_for_summary(tab)
   expect tab.texts(css(".more")) == ["More bills below, {bills} in all"]
   for (width, height) in [(1280, 800), (1280, 500), (900, 700), (360, 640), (640, 360)] {
     tab.resize(width, height)

@@ -1,6 +1,6 @@
 import json
 import test_tabs { css, open_blank_tab, open_tab, role, wait }
-import ../playing { open_menu }
+import ../playing { is_in_view, open_menu }
 import ../rules/week { week_after }
 
 with test_tabs
@@ -39,9 +39,7 @@ test "the whole menu is in view, from its title to its buttons" {
   tab.click(role(:radio, "Diwali Night"))
   for (width, height) in [(360, 640), (640, 360), (800, 390), (800, 481), (1280, 672)] {
     tab.resize(width, height)
-    for box in tab.bounding_boxes(css("h1, .targets, .actions")) {
-      expect 0.0 <= box.y <= F64(height) - box.height
-    }
+    expect is_in_view(tab, "h1, .targets, .actions", width, height)
   }
 }
 
@@ -81,8 +79,6 @@ test "the whole menu is in view with a week to carry on, and a best week" {
   ] {
     tab.resize(width, height)
     expect not tab.overflows_horizontally(css(".menu, .week-offer"))
-    for box in tab.bounding_boxes(css("h1, .actions, .week-offer")) {
-      expect 0.0 <= box.y <= F64(height) - box.height
-    }
+    expect is_in_view(tab, "h1, .actions, .week-offer", width, height)
   }
 }

@@ -1,8 +1,8 @@
 import json
 import test_tabs { BrowserTab, css, open_tab, role, wait }
-import ../playing { advice, click_when_ready }
+import ../playing { advice, click_when_ready, wait_for_summary }
 import ../rules/week { week_after }
-import ../weeks { carry_on, open_evening, open_shop, tonight, wait_for_summary }
+import ../weeks { carry_on, open_evening, open_shop, tonight }
 
 with test_tabs
 

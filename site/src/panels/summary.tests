@@ -1,6 +1,7 @@
-import test_tabs { BrowserTab, becomes_true, css, role, wait }
+import test_tabs { BrowserTab, css, role, wait }
 import ../playing {
   click_when_ready, feed, hold, numbers, open_single, open_stall, take_advised_turn,
+  wait_for_summary,
 }
 
 with test_tabs
@@ -11,8 +12,7 @@ fn play_for_kavya() -> BrowserTab {
   for _ in 0..5 { feed(tab, "kavya", 1200ms) }
   hold(tab, 1200ms)
   tab.set_frame_rate(10)
-  wait(110s)
-  expect becomes_true(10s, () => tab.is_visible("Play again"))
+  wait_for_summary(tab, within: 120s, age: 0s)
   tab
 }
 
@@ -47,7 +47,7 @@ test "the chart steps up at each bite, and drops at each mishap" {
   hold(tab, 1000ms)
   hold(tab, 1000ms)
   tab.set_frame_rate(10)
-  wait(118s)
+  wait_for_summary(tab, within: 118s)
 
   // The bites are at 3 and 4 seconds of the 120, and Kavya walks off at 9.
   expect tab.attribute(css(".round-chart path"), "d") == "M0 100 H15 V50 H20 V0 H45 V100 H600 V100"
@@ -102,7 +102,7 @@ test "Diwali is judged by its own goals, during play and afterward" {
     take_advised_turn(tab)
   }
 
-  wait(120s)
+  wait_for_summary(tab, within: 120s)
   score = numbers(tab, ".goal-list b")
   stars = met(score, diwali_targets).size
   expect numbers(tab, ".goal-list .met b") == met(score, diwali_targets)

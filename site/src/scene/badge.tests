@@ -1,7 +1,7 @@
 import test_tabs { css, wait }
-import ../playing { advice, click_when_ready, part_of }
+import ../playing { advice, click_when_ready, part_of, wait_for_summary }
 import ../rules/plate { Farewell }
-import ../weeks { carry_on, open_evening, open_shop, remembered, wait_for_summary, wednesday_after }
+import ../weeks { carry_on, open_evening, open_shop, remembered, wednesday_after }
 
 with test_tabs
 
