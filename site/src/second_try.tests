@@ -1,4 +1,4 @@
-// A week's second try, on the page. The ticket's exact takings are in rules/saved_week.tests.
+// A week's second try, on the page. Its exact sums are tested in rules/saved_week.tests.
 import json
 import test_tabs { BrowserTab, css, wait }
 import ./playing {
