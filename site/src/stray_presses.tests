@@ -121,6 +121,27 @@ test "a slow second tap doesn't spend the second try" {
   expect tonight(tab) == ["Wednesday", "₹1,257", "₹450"]
 }
 
+test "a question has a new first second after the help, and its summary has none after the question" {
+  set_time_limit(120s)
+  tab = open_menu(saved_week: wednesday(), touch_screen: (360, 640))
+  carry_on(tab)
+  play_to_last_moment(tab)
+  wait_for_summary(tab, within: 100ms, age: 2s)
+  tab.tap("Try tonight again")
+  wait(2s)
+  for key in ["?", "escape"] { tab.press(key) }
+  wait(500ms)
+  tab.tap("Yes, try again")
+  expect tab.texts(css("dialog h2")) == ["Use your second try?"]
+  wait(700ms)
+  tab.tap("No, keep this one")
+  expect tab.count(css("dialog")) == 0
+  wait(600ms)
+  tab.tap("On to Thursday")
+  expect tonight(tab) == ["Thursday", "₹807", "₹600"]
+  expect tab.is_visible("This week's second try is still there.")
+}
+
 test "a slow second tap doesn't replace the week" {
   set_time_limit(120s)
   tab = open_menu(saved_week: old_save, touch_screen: (844, 390))

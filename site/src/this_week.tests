@@ -2,7 +2,7 @@ import json
 import test_tabs { css, wait }
 import ./playing { click_when_ready, hold, open_menu, wait_for_summary }
 import ./rules/week { week_after }
-import ./weeks { open_evening, open_shop, tonight, week_buttons }
+import ./weeks { carry_on, open_evening, open_shop, tonight, week_buttons }
 
 with test_tabs
 
@@ -87,6 +87,21 @@ test "it asks too about a week that it hasn't yet heard of" {
   tab.store(:local, "week", before, is_heard: false)
   tab.click("Start a week")
   expect tab.is_visible("Replace your week?") and tab.stored(:local, "week") == before
+}
+
+test "the question goes when another tab ends the week, and doesn't come back with a new one" {
+  set_time_limit(120s)
+  first = open_menu(saved_week: json.encode(week_after([712])))
+  first.click("New week")
+  second = open_menu()
+  carry_on(second)
+  second.click("Open the stall")
+  expect first.is_visible("Replace your week?")
+  wait_for_summary(second)
+  expect first.count(css("dialog")) == 0 and week_buttons(first) == ["Start a week"]
+  for button in ["Back to the menu", "Start a week"] { second.click(button) }
+  expect week_buttons(first) == ["Carry on with Tuesday", "New week"]
+  expect first.count(css("dialog")) == 0
 }
 
 test "a shop whose week has ended in another tab gives way to the menu" {
