@@ -340,6 +340,20 @@ test "after its first second, a summary's bills can be sorted and its help scrol
   expect becomes_true(1s, () => tab.bounding_box(css(".rules")).y < top)
 }
 
+test "a finger that came down on the help presses nothing on the summary behind it" {
+  set_time_limit(120s)
+  tab = open_sideways()
+  wait_for_summary(tab, within: 100ms)
+  at = middles(tab, "On to Thursday")[0]
+  tab.press("?")
+  put_down(tab, :finger, at)
+  tab.press("escape")
+  lift(tab, :finger)
+  expect tab.count(css("dialog")) == 0 and tab.is_visible("On to Thursday")
+  tap_at(tab, :finger, at)
+  expect tonight(tab)[0] == "Thursday"
+}
+
 test "the warning that nothing could be saved can be dismissed over the pause" {
   set_time_limit(120s)
   tab = open_menu(touch_screen: (390, 844))

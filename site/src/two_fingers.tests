@@ -65,6 +65,18 @@ test "a tap counts once, whichever finger comes down first and whichever lifts f
   }
 }
 
+test "a tap counts even if the other finger lands on the warning that nothing could be saved" {
+  set_time_limit(120s)
+  tab = start_by_touch()
+  tab.set_storage_full(true)
+  tab.press("m")
+  wait(1s)
+  tab.finger_down("Pause", 20.0, 20.0)
+  tab.finger_down("Dismiss", 5.0, 5.0, finger: 2)
+  tab.finger_up()
+  expect tab.is_visible("Chai break")
+}
+
 test "a finger that slides off a button, slides on to it or is interrupted presses nothing" {
   set_time_limit(120s)
   tab = start_by_touch()
