@@ -23,6 +23,13 @@ pub fn key_down(event: KeyEvent) {
   if chosen == :mute or not @shows_help { run(chosen) }
 }
 
+// A key that's pressed in a dialog doesn't reach the page, so each dialog sends it here. One that
+// was holding a shell as the dialog opened mustn't go on to press its button.
+pub fn key_down_in_dialog(event: KeyEvent) {
+  if event.repeat and event.key is " " | "Enter" { event.prevent_default() }
+  key_down(event)
+}
+
 pub fn run(chosen: Action) {
   match chosen {
     :pause => if game.phase == :paused { game.resume() } else { game.pause() }

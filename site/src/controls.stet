@@ -13,11 +13,6 @@ pub fn key_up(event: KeyEvent) {
   game.release(:key(event.key), event.time_stamp)
 }
 
-// A dialog can open while a key is holding a shell. That key mustn't go on to press its button.
-pub fn ignore_held_key(event: KeyEvent) {
-  if event.repeat and event.key is " " | "Enter" { event.prevent_default() }
-}
-
 pub view HoldArea(children: view()) {
   // With a handler for moves, the area hears a release even outside its edges.
   <div

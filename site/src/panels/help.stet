@@ -3,7 +3,6 @@ import icons { Icon }
 import widgets/dialog
 import widgets/shortcuts
 import ../commands
-import ../controls
 import ../rules/bill { shell_price }
 import ../rules/gear { Item }
 import ../rules/people { Kind, Person, doubter_margin }
@@ -29,10 +28,7 @@ pub view Help(on.close) {
     class="help"
     aria-label="How to play"
     on.close={on.close()}
-    on.keydown={
-      controls.ignore_held_key(event)
-      commands.key_down(event)
-    }
+    on.keydown={commands.key_down_in_dialog(event)}
   >
     <header>
       <h2>"How to play"</h2>

@@ -1,6 +1,5 @@
 import widgets/dialog
 import ../commands
-import ../controls
 import ../game
 import ../presses
 import ./button { Button }
@@ -8,16 +7,15 @@ import ./guard { Guard }
 
 pub view Pause() {
   <Guard>
-    // A key or a pointer that's pressed in a Dialog doesn't reach the page, so it's heard here.
+    // The Guard has to know when a press began, but a Dialog keeps pointerdown from the page. A
+    // question's AlertDialog lets it through. The help doesn't pass it on, so that a press which
+    // began there chooses nothing behind it.
     <dialog.Dialog
       class="pause"
       aria-label="Paused"
       on.close={game.resume()}
       on.pointerdown={presses.pointer_down(event)}
-      on.keydown={
-        controls.ignore_held_key(event)
-        commands.key_down(event)
-      }
+      on.keydown={commands.key_down_in_dialog(event)}
     >
       <h2>"Chai break"</h2>
       <p>"Nobody chews and nothing goes soggy until you're back."</p>

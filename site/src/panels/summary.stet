@@ -1,6 +1,5 @@
 // The last screen: how the evening went, and what to try next.
 import icons { Icon }
-import ../commands
 import ../game
 import ../rules/bill { shell_price }
 import ../rules/evening { Evening }
@@ -115,7 +114,7 @@ view WayOn() {
       "Another tab has changed the week, so tonight can't be tried again."
     </p>
   }
-  if @offer == :asking and not commands.shows_help {
+  if @offer == :asking {
     <Question
       title="Use your second try?"
       no="No, keep this one"

@@ -1,5 +1,4 @@
 // The menu's offer of a week, to start or to carry on.
-import ../commands
 import ../game
 import ../this_week
 import ./question { Question }
@@ -37,7 +36,7 @@ pub view WeekOffer() {
       </button>
     </div>
   </section>
-  if @is_asking and not commands.shows_help and this_week.saved is some(week) {
+  if @is_asking and this_week.saved is some(week) {
     <Question
       title="Replace your week?"
       no="Keep it"
