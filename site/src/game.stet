@@ -1,6 +1,7 @@
 // The evening that's being played, and the clock that drives it.
 import router
 import storage
+import ./page_time { whole_ms }
 import ./rules/evening { Evening }
 import ./rules/records { Records }
 import ./rules/saved_week { Reckoning }
@@ -143,10 +144,6 @@ pub fn let_slip(by: Grip) {
   if @grip != by { return }
   @grip = none
   @stall.put_down()
-}
-
-fn whole_ms(time: F64) -> Int {
-  time.round().to_int() else panic("the page's times are finite")
 }
 
 task run_clock {

@@ -1,25 +1,33 @@
 // A summary, the pause or a question can appear under a press that was meant for something else.
 import browser
+import ../page_time { time_until }
 import ../presses
 
-const unready_time = 1s
+const unready_ms = 1000.0
 
 // A finger or the mouse chooses nothing in here, unless its press began after the first second.
-// Nor does an earlier Space scroll it.
-pub view Guard(children: view()) {
-  var is_ready = false
+// `on.start` is told when that second will be over, by the clock that events use.
+pub view Guard(children: view(), on.start: F64) {
+  var looks_ready = false
 
-  task get_ready {
-    await sleep(unready_time)
-    @is_ready = true
+  action brighten_at(time: F64) {
+    restart if running
+
+    await sleep(time_until(time))
+    @looks_ready = true
   }
 
-  <div class="guard" class.unready={not @is_ready} on.mount={watch(element)}>children()</div>
+  fn start(area: HTMLElement) {
+    ready_at = window.performance.now() + unready_ms
+    drop_presses_before(ready_at, area)
+    brighten_at(ready_at)
+    on.start(ready_at)
+  }
+
+  <div class="guard" class.unready={not @looks_ready} on.mount={start(element)}>children()</div>
 }
 
-fn watch(area: HTMLElement) {
-  ready_at = window.performance.now() + F64(unready_time.ms())
-
+fn drop_presses_before(ready_at: F64, area: HTMLElement) {
   // These capture, so that they come before any button's own handler. A pointerup can press a
   // Button too, and a click that comes from a key has no count.
   area.on_pointerup(event => drop_if_early(event, ready_at), capture: true)
@@ -31,14 +39,6 @@ fn watch(area: HTMLElement) {
     event => if not presses.click_began_since(ready_at) { event.prevent_default() },
     capture: true,
   )
-
-  // A Space can scroll the summary even if the focus is outside it.
-  window.on_keydown(event => {
-    is_on_control = event.target_element?.matches("button, select") else false
-    if event.key == " " and not is_on_control and not presses.space_began_since(ready_at) {
-      event.prevent_default()
-    }
-  })
 }
 
 fn drop_if_early(event: Event, ready_at: F64) {

@@ -1,6 +1,8 @@
 // The last screen: how the evening went, and what to try next.
+import browser
 import icons { Icon }
 import ../game
+import ../presses
 import ../rules/bill { shell_price }
 import ../rules/evening { Evening }
 import ../rules/goals { Goal, Score }
@@ -43,8 +45,19 @@ table lesson(mishap: Mishap, count: Int) -> Text {
 pub view Summary(stall: Stall) {
   live stars = Score.of(stall).stars(stall.evening)
   live week_news = if game.week is none { none } else { news(game.reckoning?.outcome) }
+  var ready_at = 0.0
 
-  <Guard>
+  // A Space that's left over from play mustn't scroll the summary, even from a focus outside it.
+  task keep_still {
+    window.on_keydown(event => {
+      is_on_control = event.target_element?.matches("button, select") else false
+      if event.key == " " and not is_on_control and not presses.space_began_since(@ready_at) {
+        event.prevent_default()
+      }
+    })
+  }
+
+  <Guard on.start={@ready_at = value}>
     <section class="summary" class.of-week={game.week is not none}>
       <div class="result">
         <header>
