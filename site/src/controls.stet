@@ -1,16 +1,60 @@
 // The game's one control, which is Space, or a finger or the mouse anywhere on the scene.
 import ./game
+import ./page_time { whole_ms }
 import ./rules/advice { Advice, advice_for }
+import ./rules/shell { tap_time }
+
+// What is holding the shell. Only the same key or finger can let it go.
+type Grip = key(Text) | pointer(Int)
+
+// The longest gap between the two halves of a double click.
+const double_click_time = 500
+
+// These are for the latest shell. If that has burst or been put down, letting go does nothing.
+var grip: Grip? = none
+var gripped_at = 0.0
+
+// `at` is the event's own time, which is right even if a busy page hears of it late.
+fn press(by: Grip, at: F64) {
+  if game.phase != :playing or game.stall.pressed_at is not none { return }
+  @grip = by
+  @gripped_at = at
+  game.start_shell()
+}
+
+fn release(by: Grip, at: F64) {
+  if @grip != by { return }
+  @grip = none
+  length = whole_ms(at - @gripped_at)
+  if length < tap_time and may_be_second_click(by) {
+    game.put_shell_down()
+  } else {
+    game.release_shell(length)
+  }
+}
+
+// A button that starts play goes away, so the rest of a double click on it lands on the scene.
+fn may_be_second_click(by: Grip) -> Bool {
+  by is :pointer(_)
+    and game.stall.pressed_at is some(since)
+    and since - game.playing_since < double_click_time
+}
+
+fn let_slip(by: Grip) {
+  if @grip != by { return }
+  @grip = none
+  game.put_shell_down()
+}
 
 pub fn key_down(event: KeyEvent) {
   if event.key != " " or game.phase != :playing { return }
   event.prevent_default()
-  if not event.repeat { game.press(:key(event.key), event.time_stamp) }
+  if not event.repeat { press(:key(event.key), event.time_stamp) }
 }
 
 pub fn key_up(event: KeyEvent) {
   if event.key == " " and game.phase == :playing { event.prevent_default() }
-  game.release(:key(event.key), event.time_stamp)
+  release(:key(event.key), event.time_stamp)
 }
 
 pub view HoldArea(children: view()) {
@@ -18,10 +62,10 @@ pub view HoldArea(children: view()) {
   <div
     class="hold-area"
     class.behind-menu={not game.is_at_stall}
-    on.pointerdown={if event.button == 0 { game.press(:pointer(event.id), event.time_stamp) }}
+    on.pointerdown={if event.button == 0 { press(:pointer(event.id), event.time_stamp) }}
     on.pointermove={}
-    on.pointerup={game.release(:pointer(event.id), event.time_stamp)}
-    on.pointercancel={game.let_slip(:pointer(event.id))}
+    on.pointerup={release(:pointer(event.id), event.time_stamp)}
+    on.pointercancel={let_slip(:pointer(event.id))}
     on.contextmenu={if game.phase == :playing { event.prevent_default() }}
   >
     children()
@@ -38,7 +82,7 @@ view HoldButton() {
     class="plain hold advice-{@advice.name}"
     class.held={game.stall.pressed_at is not none}
     autofocus
-    on.keydown.enter={if not event.repeat { game.press(:key(event.key), event.time_stamp) }}
+    on.keydown.enter={if not event.repeat { press(:key(event.key), event.time_stamp) }}
   >
     <strong>{headline(@advice, @name)}</strong>
     <small>{detail(@advice, @name)}</small>

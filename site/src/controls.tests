@@ -1,5 +1,5 @@
 import test_tabs { css, wait }
-import ./playing { advice, eaten_by, hold, open_stall, part_of, whose_turn }
+import ./playing { advice, click_when_ready, eaten_by, hold, open_stall, part_of, whose_turn }
 
 with test_tabs
 
@@ -54,6 +54,20 @@ test "after a burst, the held key does nothing more until it's pressed again" {
   tab.key_up(key)
   wait(20ms)
   expect whose_turn(tab) == ["Kavya"] and eaten_by(tab, "kavya") == 0
+  hold(tab, 500ms)
+  expect eaten_by(tab, "kavya") == 1
+}
+
+test "a key that's held from one evening into the next serves and skips nobody" {
+  tab = open_stall()
+  tab.key_down("space")
+  wait(600ms)
+  tab.press("p")
+  click_when_ready(tab, "Start the evening again")
+  wait(1s)
+  tab.key_up("space")
+  wait(20ms)
+  expect eaten_by(tab, "kavya") == 0 and tab.count(css(".bubble, .percent")) == 0
   hold(tab, 500ms)
   expect eaten_by(tab, "kavya") == 1
 }

@@ -5,28 +5,21 @@ import ./page_time { whole_ms }
 import ./rules/evening { Evening }
 import ./rules/records { Records }
 import ./rules/saved_week { Reckoning }
-import ./rules/shell { tap_time }
 import ./rules/stall { Stall }
 import ./rules/week { Week }
 import ./this_week
 
 pub type Phase = menu | shop | playing | paused | over
 
-// What is holding the shell. Only the same key or finger can let it go.
-pub type Grip = key(Text) | pointer(Int)
-
 // After a longer gap between frames the evening slows down, so a stutter can't cost a shell.
 const longest_frame = 100.0
-
-// The longest gap between the two halves of a double click.
-const double_click_time = 500
 
 pub var phase = Phase.menu
 pub var evening = Evening.tuesday
 pub var stall = Stall(:tuesday, [])
-var grip: Grip? = none
-var gripped_at = 0.0
-var playing_since = 0
+
+// The stall's time when play last started or carried on.
+pub var playing_since = 0
 
 // The week as it stood when this evening began. A single evening has none.
 pub var week: Week? = none
@@ -87,7 +80,6 @@ fn open(take opened: Stall, take part_of: Week?) {
   @stall = opened
   @week = part_of
   @reckoning = none
-  @grip = none
   play()
 }
 
@@ -114,37 +106,12 @@ task pause_when_away {
   }
 }
 
-// `at` is the event's own time, which is right even if a busy page hears of it late.
-pub fn press(by: Grip, at: F64) {
-  if @phase != :playing or @stall.pressed_at is not none { return }
-  @grip = by
-  @gripped_at = at
-  @stall.press()
-}
+// Only this file can change the stall, so the controls reach it through these three.
+pub fn start_shell() { @stall.press() }
 
-pub fn release(by: Grip, at: F64) {
-  if @grip != by { return }
-  @grip = none
-  length = whole_ms(at - @gripped_at)
-  if length < tap_time and may_be_second_click(by) {
-    @stall.put_down()
-  } else {
-    @stall.release(length)
-  }
-}
+pub fn release_shell(held_for: Int) { @stall.release(held_for) }
 
-// A button that starts play goes away, so the rest of a double click on it lands on the scene.
-fn may_be_second_click(by: Grip) -> Bool {
-  by is :pointer(_)
-    and @stall.pressed_at is some(since)
-    and since - @playing_since < double_click_time
-}
-
-pub fn let_slip(by: Grip) {
-  if @grip != by { return }
-  @grip = none
-  @stall.put_down()
-}
+pub fn put_shell_down() { @stall.put_down() }
 
 task run_clock {
   run while @phase == :playing
