@@ -63,7 +63,7 @@ view Page() {
         <Goals stall={game.stall} title={game.title}/>
         <Bills bills={game.stall.circle.bills}/>
       }
-      :over => <Summary stall={game.stall}/>
+      :over(ending) => <Summary stall={game.stall} ending={ending}/>
     }
     if commands.shows_help {
       <Help on.close={commands.close_help()}/>

@@ -1,5 +1,5 @@
 import test_tabs { css, role, wait }
-import ./playing { click_when_ready, open_at, open_stall }
+import ./playing { Screen, click_when_ready, open_at, open_stall }
 
 with test_tabs
 
@@ -16,7 +16,7 @@ test "M works while the help is open, and P doesn't" {
 
 test "on every screen, with or without the help, M changes the sound and nothing else" {
   set_time_limit(120s)
-  tab = open_at(each(game.Phase.all))
+  tab = open_at(each(Screen.all))
   for has_help in [false, true] {
     if has_help { tab.press("?") }
     expect tab.is_visible("Who's who") == has_help
@@ -30,7 +30,7 @@ test "on every screen, with or without the help, M changes the sound and nothing
 
 test "no key but M does anything behind the help, wherever the focus is" {
   set_time_limit(120s)
-  tab = open_at(each(game.Phase.all))
+  tab = open_at(each(Screen.all))
   tab.press("?")
   for has_clicked in [false, true] {
     if has_clicked { tab.click(css("dialog h2")) }

@@ -4,12 +4,15 @@ import storage
 import ./page_time { whole_ms }
 import ./rules/evening { Evening }
 import ./rules/records { Records }
-import ./rules/saved_week { Reckoning }
+import ./rules/saved_week { Reckoning, SecondTry }
 import ./rules/stall { Stall }
 import ./rules/week { Week }
 import ./this_week
 
-pub type Phase = menu | shop | playing | paused | over
+pub type Phase = menu | shop | playing | paused | over(Ending)
+
+// A week's evening is `uncounted` if the saved week was no longer waiting for it.
+pub type Ending = single | counted(Reckoning) | uncounted
 
 // After a longer gap between frames the evening slows down, so a stutter can't cost a shell.
 const longest_frame = 100.0
@@ -22,10 +25,7 @@ pub var stall = Stall(:tuesday, [])
 pub var playing_since = 0
 
 // The week as it stood when this evening began. A single evening has none.
-pub var week: Week? = none
-
-// What the last evening did to its week's box, if it counted.
-pub var reckoning: Reckoning? = none
+var week: Week? = none
 
 pub live title = Text(@week?.day().title else @stall.evening.title)
 pub live is_at_stall = @phase is not :menu | :shop
@@ -69,17 +69,13 @@ pub fn restart() {
 }
 
 // Takes back the evening that has just closed, and returns to its shop.
-pub fn try_again() {
-  offer = @reckoning?.second_try else return
-  if not this_week.take_back(offer) { return }
-  @reckoning = none
-  show_shop()
+pub fn try_again(offer: SecondTry) {
+  if this_week.take_back(offer) { show_shop() }
 }
 
 fn open(take opened: Stall, take part_of: Week?) {
   @stall = opened
   @week = part_of
-  @reckoning = none
   play()
 }
 
@@ -125,16 +121,16 @@ task run_clock {
     @stall.advance_to(whole_ms(time))
   }
 
-  close_up()
+  @phase = :over(close_up())
 }
 
 // A week never changes the single evenings' records, and they never change a week.
-fn close_up() {
+fn close_up() -> Ending {
   played = @stall
-  match @week {
-    some(opened) => @reckoning = this_week.close(opened, played)
-    none => @records.change(it => it.add_played(played))
+  opened = @week else {
+    @records.change(it => it.add_played(played))
+    return :single
   }
 
-  @phase = :over
+  if this_week.close(opened, played) is some(sum) { :counted(sum) } else { :uncounted }
 }

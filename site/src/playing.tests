@@ -1,6 +1,5 @@
 // Helpers for the page tests.
 import test_tabs { BoundingBox, BrowserTab, becomes_true, css, open_blank_tab, role, wait }
-import ./game
 import ./rules/evening { Evening }
 
 // Opens the menu in a new tab, which shares its storage with any others.
@@ -45,15 +44,18 @@ pub fn open_stall(touch_screen: (Int, Int)? = none, has_sound: Bool = false) -> 
   tab
 }
 
-pub fn open_at(phase: game.Phase) -> BrowserTab {
+// There's one for each of the game's phases.
+pub type Screen = menu | shop | playing | paused | over
+
+pub fn open_at(screen: Screen) -> BrowserTab {
   tab = open_menu()
-  if phase != :menu {
-    tab.click(if phase == :shop { "Start a week" } else { "Open the stall" })
+  if screen != :menu {
+    tab.click(if screen == :shop { "Start a week" } else { "Open the stall" })
   }
 
-  if phase == :paused { tab.click("Pause") }
-  if phase == :over { wait_for_summary(tab, within: 120s) }
-  expect tab.is_visible("Play again") == (phase == :over)
+  if screen == :paused { tab.click("Pause") }
+  if screen == :over { wait_for_summary(tab, within: 120s) }
+  expect tab.is_visible("Play again") == (screen == :over)
   tab
 }
 

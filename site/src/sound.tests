@@ -1,5 +1,5 @@
 import test_tabs { BrowserTab, css, open_tab, wait }
-import ./playing { click_when_ready, eaten_by, feed, hold, open_at, open_menu, open_stall }
+import ./playing { Screen, click_when_ready, eaten_by, feed, hold, open_at, open_menu, open_stall }
 
 with test_tabs
 
@@ -132,8 +132,8 @@ test "a tab that another tab unmutes has the same notes as one that was never mu
 test "whenever another tab unmutes, and however play goes on, the next shell is heard"
     with Speaker = Listener {} {
   set_time_limit(120s)
-  (phase, way) = each(
-    (game.Phase.menu, "Open the stall"),
+  (screen, way) = each(
+    (Screen.menu, "Open the stall"),
     (:shop, "Open the stall"),
     (:playing, ""),
     (:paused, "Carry on"),
@@ -142,7 +142,7 @@ test "whenever another tab unmutes, and however play goes on, the next shell is 
     (:over, "Play again"),
   )
   by_mouse = each(false, true)
-  tab = open_at(phase)
+  tab = open_at(screen)
   wait(1s)
   set_muted(tab, :other_tab, false)
   if way == "escape" {

@@ -3,24 +3,26 @@ import ../rules/saved_week { Reckoning }
 import ../rules/week { star_money }
 import ./words { rupees }
 
-pub view CashBox(reckoning: Reckoning?) {
+pub view CashBox(sum: Reckoning) {
   <div class="cash-box">
-    match reckoning {
-      some(sum) => {
-        <Sum sum={sum}/>
-        match sum.outcome {
-          :goes_on => {}
-          :finished => <p class="finished">"You finished the week with {rupees(sum.after)}."</p>
-          :lost(missing) => <p>
-            "The week is lost, {rupees(missing)} short of the {rupees(sum.day.rent)} rent."
-          </p>
-        }
-      }
-      none => <p>
-        "This evening didn't count, because the saved week is no longer waiting for it. "
-        "Another tab may have played it, or started a new week."
+    <Sum sum={sum}/>
+    match sum.outcome {
+      :goes_on => {}
+      :finished => <p class="finished">"You finished the week with {rupees(sum.after)}."</p>
+      :lost(missing) => <p>
+        "The week is lost, {rupees(missing)} short of the {rupees(sum.day.rent)} rent."
       </p>
     }
+  </div>
+}
+
+// This takes the box's place, after an evening that did nothing to it.
+pub view Uncounted() {
+  <div class="cash-box">
+    <p>
+      "This evening didn't count, because the saved week is no longer waiting for it. "
+      "Another tab may have played it, or started a new week."
+    </p>
   </div>
 }
 

@@ -35,9 +35,6 @@ h1 { margin: 0.4rem 0 0.6rem; font-size: 1.9rem; font-weight: 700; outline: none
 .lesson { margin: 0; padding: 0.6rem 0.8rem; border-radius: var(--radius); background: var(--muted); font-size: 0.92rem; }
 .actions { display: grid; grid-template-columns: 1fr 1fr; gap: 0.5rem; }
 .actions :global(button) { min-height: 2.75rem; }
-.way-on { display: flex; flex-wrap: wrap; }
-.way-on :global(button) { flex: auto; }
-.too-late { margin: 0; color: var(--chili); font-size: 0.92rem; }
 
 /* The note sticks to the bottom edge until the last bill is in view, and then slides under the lid. */
 .summary :global(.ledger) { grid-area: 2 / 1; margin-bottom: var(--more-height); isolation: isolate; }
@@ -81,7 +78,7 @@ h1 { margin: 0.4rem 0 0.6rem; font-size: 1.9rem; font-weight: 700; outline: none
 
 /* On a phone that's held sideways, the shells and the tips go below the buttons. */
 @media (height < 30rem) {
-  .of-week :is(header, .way-on, .too-late), .of-week :global(.cash-box) { order: -1; }
+  .of-week header, .of-week :global(:is(.cash-box, .way-on, .too-late)) { order: -1; }
 }
 
 @keyframes appear { from { opacity: 0; } }

@@ -1,7 +1,7 @@
 // The last screen: how the evening went, and what to try next.
 import browser
 import icons { Icon }
-import ../game
+import ../game { Ending }
 import ../presses
 import ../rules/bill { shell_price }
 import ../rules/evening { Evening }
@@ -10,14 +10,13 @@ import ../rules/happening { Mishap }
 import ../rules/review { commonest_mishap, mishap_count }
 import ../rules/saved_week { Outcome }
 import ../rules/stall { Stall }
-import ../this_week
 import ./button { Button }
-import ./cash_box { CashBox }
+import ./cash_box { CashBox, Uncounted }
 import ./guard { Guard }
 import ./ledger { Ledger }
-import ./question { Question }
 import ./round_chart { RoundChart }
 import ./stars { Stars }
+import ./way_on { WayOn }
 import ./words { goal_text, rupees }
 
 table verdict(stars: Int) -> Str {
@@ -28,11 +27,10 @@ table verdict(stars: Int) -> Str {
 }
 
 // In a week, this is bigger news than the stars.
-table news(outcome: Outcome?) -> Str? {
-  none            => "This one didn't count"
-  some(:lost(_))  => "The week is lost"
-  some(:finished) => "The week is finished"
-  some(:goes_on)  => none
+table news(outcome: Outcome) -> Str? {
+  :lost(_)  => "The week is lost"
+  :finished => "The week is finished"
+  :goes_on  => none
 }
 
 table lesson(mishap: Mishap, count: Int) -> Text {
@@ -42,9 +40,31 @@ table lesson(mishap: Mishap, count: Int) -> Text {
   :walked_off | _ => "{count.with_noun("person", "people")} walked off. When the circle is crowded, pour less and skip the slow eaters."
 }
 
-pub view Summary(stall: Stall) {
+pub view Summary(stall: Stall, ending: Ending) {
+  match ending {
+    :single => <Report stall={stall}>
+      <Review stall={stall}/>
+      <div class="actions">
+        <Button class="primary" on.press={game.start()}>"Play again"</Button>
+        <Button on.press={game.show_menu()}>"Choose an evening"</Button>
+      </div>
+    </Report>
+    :counted(sum) => <Report class="of-week" stall={stall} headline={news(sum.outcome)}>
+      <CashBox sum={sum}/>
+      <WayOn second_try={sum.second_try}/>
+      <Review stall={stall}/>
+    </Report>
+    :uncounted => <Report class="of-week" stall={stall} headline="This one didn't count">
+      <Uncounted/>
+      <WayOn second_try={none}/>
+      <Review stall={stall}/>
+    </Report>
+  }
+}
+
+// What every summary has. The children go below the takings.
+view Report(stall: Stall, children: view(), headline: Str? = none, ...section) {
   live stars = Score.of(stall).stars(stall.evening)
-  live week_news = if game.week is none { none } else { news(game.reckoning?.outcome) }
   var ready_at = 0.0
 
   // A Space that's left over from play mustn't scroll the summary, even from a focus outside it.
@@ -58,35 +78,17 @@ pub view Summary(stall: Stall) {
   }
 
   <Guard on.start={@ready_at = value}>
-    <section class="summary" class.of-week={game.week is not none}>
+    <section ... class="summary">
       <div class="result">
         <header>
           <p>{game.title}</p>
 
           // The focus comes here and not to a button, in case the player is still pressing Space.
-          <h1 tabindex="-1" autofocus>{@week_news else verdict(@stars)}</h1>
+          <h1 tabindex="-1" autofocus>{headline else verdict(@stars)}</h1>
           <Stars count={@stars}/>
         </header>
         <Takings stall={stall}/>
-        if game.week is not none {
-          <CashBox reckoning={game.reckoning}/>
-          <WayOn/>
-        }
-        <GoalList score={Score.of(stall)} evening={stall.evening}/>
-        if stall.round.longest > 0 { <RoundChart stall={stall}/> }
-        <p class="lesson">
-          if commonest_mishap(stall.diary) is some(mishap) {
-            {lesson(mishap, mishap_count(stall.diary, mishap))}
-          } else {
-            "One unbroken round, from the first shell to the last. Shabash!"
-          }
-        </p>
-        if game.week is none {
-          <div class="actions">
-            <Button class="primary" on.press={game.start()}>"Play again"</Button>
-            <Button on.press={game.show_menu()}>"Choose an evening"</Button>
-          </div>
-        }
+        children()
       </div>
       <Ledger bills={stall.circle.bills}/>
       <p class="more" aria-hidden="true">
@@ -95,49 +97,6 @@ pub view Summary(stall: Stall) {
       <div class="lid"></div>
     </section>
   </Guard>
-}
-
-// How the offer of a second try stands.
-type Offer = unmade | open | asking | withdrawn
-
-// This goes by the week as it's saved now, which another tab may have changed.
-view WayOn() {
-  var offer = if game.reckoning?.second_try is none { Offer.unmade } else { :open }
-
-  // Once it's withdrawn it stays so, even if the other tab's new week is then lost too.
-  task withdraw {
-    run while game.reckoning?.second_try is some(it) and not it.stands(this_week.saved)
-
-    @offer = :withdrawn
-  }
-
-  <div class="actions way-on">
-    if this_week.saved is some(week) {
-      <Button class="primary" on.press={game.show_shop()}>"On to {week.day().title}"</Button>
-    } else {
-      <Button class="primary" on.press={game.show_menu()}>"Back to the menu"</Button>
-    }
-    if @offer is :open | :asking {
-      <Button on.press={@offer = :asking}>"Try tonight again"</Button>
-    }
-    if this_week.saved is not none { <Button on.press={game.show_menu()}>"Menu"</Button> }
-  </div>
-  if @offer == :withdrawn {
-    <p class="too-late" role="status">
-      "Another tab has changed the week, so tonight can't be tried again."
-    </p>
-  }
-  if @offer == :asking {
-    <Question
-      title="Use your second try?"
-      no="No, keep this one"
-      yes="Yes, try again"
-      on.answer={if value { game.try_again() } else { @offer = :open }}
-    >
-      "{game.title} will be taken back, and you'll meet the same crowd again. "
-      "You get one second try a week, and it stands even if it's worse."
-    </Question>
-  }
 }
 
 view Takings(stall: Stall) {
@@ -151,6 +110,19 @@ view Takings(stall: Stall) {
     <div><dt>"Tips"</dt><dd>{rupees(stall.tips())}</dd></div>
     <div class="total"><dt>"Takings"</dt><dd>{rupees(stall.takings())}</dd></div>
   </dl>
+}
+
+// The goals, the round and what to do better.
+view Review(stall: Stall) {
+  <GoalList score={Score.of(stall)} evening={stall.evening}/>
+  if stall.round.longest > 0 { <RoundChart stall={stall}/> }
+  <p class="lesson">
+    if commonest_mishap(stall.diary) is some(mishap) {
+      {lesson(mishap, mishap_count(stall.diary, mishap))}
+    } else {
+      "One unbroken round, from the first shell to the last. Shabash!"
+    }
+  </p>
 }
 
 view GoalList(score: Score, evening: Evening) {
