@@ -5,9 +5,9 @@ import ../rules/stall { Stall }
 import ./words { rupees }
 
 table title(goal: Goal) -> Str {
-  :takings => "Takings"
-  :round   => "Longest round"
-  :seconds => "More plates"
+  :takings     => "Takings"
+  :round       => "Longest round"
+  :more_plates => "More plates"
 }
 
 fn figure(score: Score, goal: Goal) -> Text {

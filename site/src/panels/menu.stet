@@ -62,7 +62,7 @@ view Choice(evening: Evening) {
       if @best is some(best) {
         "Best takings {rupees(best.takings)} · longest round {best.round}"
       } else {
-        "Up to {evening.crowd} at once, for two minutes"
+        "Up to {evening.circle_size} at once, for two minutes"
       }
     </small>
   </label>

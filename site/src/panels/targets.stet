@@ -11,7 +11,7 @@ pub view Targets(evening: Evening, title: Str, note: Str) {
     <ul aria-label="Targets for {title}">
       <li><Icon name={icons.star}/>"Take {rupees(@target.takings)}"</li>
       <li><Icon name={icons.star}/>"Round of {@target.round}"</li>
-      <li><Icon name={icons.star}/>"{@target.seconds} more plates"</li>
+      <li><Icon name={icons.star}/>"{@target.more_plates} more plates"</li>
     </ul>
     <p>{note}</p>
   </div>

@@ -1,14 +1,14 @@
 // The time, the round and the takings.
 import icons { Icon }
 import ../game
-import ../rules/evening { clock_text, closing_time }
+import ../rules/evening { clock_text, closing_time, minute_start }
 import ../rules/stall { Stall }
 import ../sound
 import ./button { Button }
 import ./words { rupees }
 
 pub view TopBar(stall: Stall) {
-  live minutes = min(stall.now, closing_time) / 1000
+  live time_gone = minute_start(min(stall.now, closing_time))
 
   <header class="top-bar">
     <Button
@@ -25,7 +25,7 @@ pub view TopBar(stall: Stall) {
         </dt>
         <dd role="timer">{clock_text(stall.now)}</dd>
         <dd class="sands" aria-hidden="true">
-          <span style.width="{@minutes * 100_000 / closing_time}%"></span>
+          <span style.width="{@time_gone * 100 / closing_time}%"></span>
         </dd>
       </div>
       <div class="round">

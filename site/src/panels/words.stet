@@ -15,7 +15,7 @@ pub fn goal_text(goal: Goal, evening: Evening) -> Text {
   match goal {
     :takings => "Take {rupees(target)}"
     :round => "Reach a round of {target}"
-    :seconds => "Hear “One more plate!” {target} times"
+    :more_plates => "Hear “One more plate!” {target} times"
   }
 }
 

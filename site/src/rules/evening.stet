@@ -5,6 +5,7 @@ import ./people { Kind, Person, Standing }
 
 // The stall is open from seven until nine, and a minute of that passes in a second.
 pub const closing_time = 120_000
+const minute = 1000
 
 pub fn is_open_at(now: Int) -> Bool { now < closing_time }
 
@@ -12,8 +13,8 @@ const first_arrivals = [0, 1500, 4000]
 const rush_start = 10_000.0
 const rush_end = 112_000.0
 
-// `crowd` is the most people who stand in the circle at once. The rest wait in line.
-pub table Evening | title: Str      | guests: Int | crowd: Int {
+// `circle_size` is the most people who stand in the circle at once. The rest wait in line.
+pub table Evening | title: Str      | guests: Int | circle_size: Int {
   tuesday         | "Quiet Tuesday" | 11          | 4
   friday          | "Friday Market" | 15          | 5
   diwali          | "Diwali Night"  | 20          | 6
@@ -57,6 +58,10 @@ fn rush_time(share: F64) -> Int {
 }
 
 pub fn clock_text(now: Int) -> Text {
-  minutes = now / 1000
+  minutes = now / minute
   "{7 + minutes / 60}:{(minutes % 60).zero_pad(2)} pm"
 }
+
+// The time at which the clock's present minute began. What's drawn from this changes once a second,
+// along with the clock, so the browser needn't repaint it at every frame.
+pub fn minute_start(now: Int) -> Int { now / minute * minute }

@@ -1,6 +1,8 @@
 expect [0, 59_999, 65_000, closing_time].map(clock_text)
   == ["7:00 pm", "7:59 pm", "8:05 pm", "9:00 pm"]
 
+expect [0, 999, 1000, 65_432].map(minute_start) == [0, 0, 1000, 65_000]
+
 test "different people come one after another, all before closing time" (
   evening: Evening,
   seed: u32,

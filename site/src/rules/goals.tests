@@ -85,7 +85,7 @@ test "holding for the same time at every turn takes less than playing with care"
 }
 
 test "a star is earned by reaching its target exactly" {
-  expect Score { takings: 500, round: 25, seconds: 6 }.stars(:tuesday) == 3
-  expect Score { takings: 499, round: 25, seconds: 5 }.stars(:tuesday) == 1
+  expect Score { takings: 500, round: 25, more_plates: 6 }.stars(:tuesday) == 3
+  expect Score { takings: 499, round: 25, more_plates: 5 }.stars(:tuesday) == 1
   expect Score {}.stars(:tuesday) == 0
 }

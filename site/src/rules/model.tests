@@ -151,7 +151,7 @@ fn Model.leave(edit self, place: Place, why: Happening) {
 
 fn Model.admit(edit self) {
   if @line.is_empty() or @line[0].arrives_at > @now or @now >= 120_000 { return }
-  if @eaters.size == @evening.crowd { return }
+  if @eaters.size == @evening.circle_size { return }
   if @last_left_at is some(time) and @now - time < 1400 { return }
   guest = @line.remove(0)
   var place = guest.favorite

@@ -47,7 +47,7 @@ pub type Stall {
   claim every event in @diary {
     if event.what is :arrived | :finished(:another, _) { event.at < 120_000 }
   }
-  claim @circle.headcount() <= @evening.crowd
+  claim @circle.headcount() <= @evening.circle_size
   // Each person is charged for just the bites that they took, and gets one bill as they leave.
   claim every person: Person {
     @circle.shells_charged(person) == bites_by(@diary, person)
@@ -337,7 +337,7 @@ fn burst_event(circle: Circle, now: Time) -> Event {
 
 // Somebody is in line, there's room for them, and the last to leave has stepped away.
 spec fn Stall.can_admit(self) -> Bool {
-  @line_length() > 0 and @circle.headcount() < @evening.crowd and @now >= @next_entry_at
+  @line_length() > 0 and @circle.headcount() < @evening.circle_size and @now >= @next_entry_at
 }
 
 fn Stall.admit_guest(edit self) {
@@ -355,7 +355,7 @@ fn Stall.admit_guest(edit self) {
   }
 
   if @line_length() == 0 or @now < @next_entry_at { return }
-  if @circle.headcount() >= @evening.crowd { return }
+  if @circle.headcount() >= @evening.circle_size { return }
   place = @circle.free_place(@to_come[0].favorite) else return
   guest = @to_come.remove(0)
   arrival =

@@ -1,6 +1,7 @@
 // The stall and the circle of people round it.
 import math { pi }
 import ../rules/circle { Place, place_count }
+import ../rules/evening { minute_start }
 import ../rules/stall { Stall }
 import ./big_shell { BigShell }
 import ./counter { Counter }
@@ -17,7 +18,7 @@ pub view Scene(stall: Stall) {
 
   <div class="stage">
     <svg viewBox="0 0 800 840" aria-hidden="true">
-      <Street minutes={stall.now / 1000}/>
+      <Street now={minute_start(stall.now)}/>
       <Decorations evening={stall.evening}/>
       <Line length={stall.line_length()}/>
       <Counter gear={stall.gear}/>

@@ -50,8 +50,8 @@ fn scattered_stars() -> Text {
 }
 
 // The sun has just set at opening time, and it's dark by closing time.
-pub view Street(minutes: Int) {
-  live dusk = min(F64(minutes * 1000) / F64(closing_time) * 1.3, 1.0)
+pub view Street(now: Int) {
+  live dusk = min(F64(now) / F64(closing_time) * 1.3, 1.0)
 
   <linearGradient id="sunset" gradientUnits="userSpaceOnUse" x2="0" y1="-260" y2="200">
     <stop stop-color="#3b2a78"/>
