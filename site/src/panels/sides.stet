@@ -3,7 +3,8 @@ import icons { Icon }
 import ../rules/bill { Bill, shell_price }
 import ../rules/goals { Goal, Score, targets }
 import ../rules/stall { Stall }
-import ./words { farewell_text, goal_text, rupees }
+import ./goal_words
+import ./words { farewell_text, rupees }
 
 const bills_shown = 5
 
@@ -16,10 +17,10 @@ pub view Goals(stall: Stall, title: Str) {
       for goal in Goal.all {
         <li class.met={@score.meets(goal, stall.evening)}>
           <Icon name={icons.star}/>
-          <span>{goal_text(goal, stall.evening)}</span>
+          <span>{goal_words.in_full(goal, stall.evening)}</span>
           <b>"{@score.toward(goal)}"</b>
           <progress
-            aria-label={goal_text(goal, stall.evening)}
+            aria-label={goal_words.in_full(goal, stall.evening)}
             value={@score.toward(goal)}
             max={targets(stall.evening).toward(goal)}
           ></progress>

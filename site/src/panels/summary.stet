@@ -12,12 +12,13 @@ import ../rules/saved_week { Outcome }
 import ../rules/stall { Stall }
 import ./button { Button }
 import ./cash_box { CashBox, Uncounted }
+import ./goal_words
 import ./guard { Guard }
 import ./ledger { Ledger }
 import ./round_chart { RoundChart }
 import ./stars { Stars }
 import ./way_on { WayOn }
-import ./words { goal_text, rupees }
+import ./words { rupees }
 
 table verdict(stars: Int) -> Str {
   0    => "A soggy sort of evening"
@@ -131,7 +132,7 @@ view GoalList(score: Score, evening: Evening) {
       is_met = score.meets(goal, evening)
       <li class.met={is_met}>
         <Icon name={if is_met { icons.check } else { icons.x }}/>
-        <span>{goal_text(goal, evening)}</span>
+        <span>{goal_words.in_full(goal, evening)}</span>
         <b>"{score.toward(goal)}"</b>
       </li>
     }

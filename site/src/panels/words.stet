@@ -1,23 +1,12 @@
 // Wording that several panels share.
 import ../rules/customer { radio_patience }
-import ../rules/evening { Evening }
 import ../rules/gear { Gear, Item }
-import ../rules/goals { Goal, targets }
 import ../rules/plate { Farewell }
 import ../rules/shell { pour_time, thick_crispness }
 
 pub fn rupees(amount: Int) -> Text { "₹{amount.with_commas()}" }
 
 pub fn seconds(time: Int) -> Text { "{(F64(time) / 1000.0).to_fixed(1)} s" }
-
-pub fn goal_text(goal: Goal, evening: Evening) -> Text {
-  target = targets(evening).toward(goal)
-  match goal {
-    :takings => "Take {rupees(target)}"
-    :round => "Reach a round of {target}"
-    :more_plates => "Hear “One more plate!” {target} times"
-  }
-}
 
 pub table farewell_text(farewell: Farewell) -> Str {
   :full         => "Happily full"
