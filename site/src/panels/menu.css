@@ -1,15 +1,3 @@
-.menu {
-  position: absolute;
-  inset: auto 0 0;
-  display: grid;
-  gap: 0.7rem;
-  max-height: 100%;
-  overflow: auto;
-  padding: 1rem;
-  border-radius: 1.4rem 1.4rem 0 0;
-  background: var(--background);
-}
-
 hgroup, p, h1 { margin: 0; }
 h1 { font-size: 1.9rem; font-weight: 700; line-height: 1.05; color: var(--cream); }
 h1 em { color: var(--marigold); }
@@ -41,21 +29,7 @@ fieldset { display: grid; gap: 0.35rem; margin: 0; padding: 0; border: 0; }
 .choice strong { grid-area: 1 / 2; }
 .choice small { grid-area: 2 / 2 / 3 / 4; color: var(--muted-foreground); }
 
-.actions { display: flex; gap: 0.5rem; }
-.actions button { min-height: 2.9rem; }
-.actions .primary { flex: 1; font-size: 1.05rem; font-weight: 700; }
-
 .menu > :global(.week-offer) { padding-top: 0.5rem; border: solid #56406b; border-width: 1px 0 0; }
-
-@media (min-width: 44rem) {
-  .menu {
-    inset: 50% auto auto var(--menu-inset);
-    width: var(--menu-width);
-    padding: 1.5rem;
-    border-radius: 1.4rem;
-    translate: 0 -50%;
-  }
-}
 
 @media (min-width: 44rem) and (min-height: 42rem) {
   .catch { display: block; font-size: 0.95rem; }

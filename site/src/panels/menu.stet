@@ -1,20 +1,14 @@
 // The first screen: what the game is, and which evening or week to play.
-import ../commands
 import ../game
 import ../rules/evening { Evening }
-import ../sound
+import ./lobby { Actions, Lobby }
 import ./stars { Stars }
 import ./targets { Targets }
 import ./week_offer { WeekOffer }
 import ./words { rupees }
 
-fn open_stall() {
-  sound.wake()
-  game.start()
-}
-
 pub view Menu() {
-  <section class="menu">
+  <Lobby class="menu">
     <hgroup>
       <h1>"One More " <em>"Pani Puri"</em></h1>
       <p>"Keep the whole circle eating, through the evening rush."</p>
@@ -37,12 +31,9 @@ pub view Menu() {
       title={game.evening.title}
       note="Your record is the most stars in one play."
     />
-    <div class="actions">
-      <button class="primary" autofocus on.click={open_stall()}>"Open the stall"</button>
-      <button on.click={commands.run(:help)}>"How to play"</button>
-    </div>
+    <Actions takes_focus on.open={game.start()}/>
     <WeekOffer/>
-  </section>
+  </Lobby>
 }
 
 view Choice(evening: Evening) {

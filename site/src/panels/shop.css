@@ -1,15 +1,4 @@
-.shop {
-  position: absolute;
-  inset: auto 0 0;
-  display: grid;
-  grid-template-columns: minmax(0, 1fr);
-  gap: 0.7rem;
-  max-height: 100%;
-  overflow: auto;
-  padding: 1rem;
-  border-radius: 1.4rem 1.4rem 0 0;
-  background: var(--background);
-}
+.shop { grid-template-columns: minmax(0, 1fr); }
 
 hgroup, p, h1 { margin: 0; }
 hgroup p { color: var(--muted-foreground); font-size: 0.85rem; overflow-wrap: anywhere; }
@@ -48,20 +37,6 @@ h1 { font-size: 1.7rem; font-weight: 700; line-height: 1.1; outline: none; }
 .wares .bought { border-color: var(--mint); }
 .bought button { background: none; color: var(--mint); opacity: 1; }
 
-.actions { display: flex; gap: 0.5rem; }
-.actions button { min-height: 2.9rem; }
-.actions .primary { flex: 1; font-size: 1.05rem; font-weight: 700; }
-
-@media (min-width: 44rem) {
-  .shop {
-    inset: 50% auto auto var(--menu-inset);
-    width: var(--menu-width);
-    padding: 1.5rem;
-    border-radius: 1.4rem;
-    translate: 0 -50%;
-  }
-}
-
 @media (max-height: 40rem) {
   .shop { gap: 0.5rem; padding-block: 0.7rem; }
 }
@@ -79,7 +54,7 @@ h1 { font-size: 1.7rem; font-weight: 700; line-height: 1.1; outline: none; }
 /* On a phone that's held sideways, what's for sale is beside the people. */
 @media (min-width: 35rem) and (max-height: 30rem) {
   .shop { grid-template-columns: minmax(0, 1fr) 19rem; column-gap: 1rem; }
-  .tonight, .second-try, .shop > :global(.targets), .actions { grid-column: 1 / -1; }
+  .tonight, .second-try, .shop > :global(:is(.targets, .actions)) { grid-column: 1 / -1; }
 
   /* There's no height to spare, so this goes between the evening's name and the money. */
   .tonight, .second-try { grid-row: 1; }

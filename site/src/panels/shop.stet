@@ -1,25 +1,19 @@
 // The screen before each evening of a week.
-import ../commands
 import ../game
 import ../rules/gear { Item }
 import ../rules/people { Standing, doubter_margin }
 import ../rules/plate { regular_tip }
 import ../rules/week { Day, Week, star_money }
 import ../scene/badge { BadgeIcon }
-import ../sound
 import ../this_week
+import ./lobby { Actions, Lobby }
 import ./targets { Targets }
 import ./words { benefit_text, rupees }
-
-fn open_stall(week: Week) {
-  sound.wake()
-  game.start_evening_of(week)
-}
 
 pub view Shop(week: Week) {
   live day = week.day()
 
-  <section class="shop">
+  <Lobby class="shop">
     <div class="tonight">
       <hgroup>
         <p>"Week {week.number} · evening {Int(@day) + 1} of {Day.all.size}"</p>
@@ -59,12 +53,10 @@ pub view Shop(week: Week) {
     <ul class="wares" aria-label="The shop">
       for item in Item.all { <Ware item={item} week={week}/> }
     </ul>
-    <div class="actions">
-      <button class="primary" on.click={open_stall(week)}>"Open the stall"</button>
-      <button on.click={commands.run(:help)}>"How to play"</button>
+    <Actions on.open={game.start_evening_of(week)}>
       <button on.click={game.show_menu()}>"Menu"</button>
-    </div>
-  </section>
+    </Actions>
+  </Lobby>
 }
 
 view People(week: Week, standing: Standing, title: Str, note: Str) {
