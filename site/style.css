@@ -8,6 +8,7 @@
   --chili: #ff7a66;
   --cream: #fff3dc;
   --ink: #2a1433;
+  --plum: #56406b;
   --crust: #e9a83f;
   --panel: rgb(32 16 44 / 0.88);
   --bar-height: 4rem;
@@ -43,6 +44,10 @@ body { margin: 0; background: var(--ink); }
   background: var(--ink);
   color: var(--cream);
 }
+
+/* A row of choices that share its width, and wrap if they must. */
+.buttons { display: flex; flex-wrap: wrap; gap: 0.5rem; width: 100%; }
+.buttons button { flex: auto; min-height: 2.75rem; white-space: normal; }
 
 @media (prefers-reduced-motion: reduce) {
   *, ::before, ::after { animation: none !important; transition: none !important; }

@@ -30,7 +30,7 @@
 .hold strong { font-size: 1.15rem; line-height: 1.3; }
 .hold small { color: inherit; font-size: 0.85rem; }
 .hold.held { translate: 0 4px; box-shadow: 0 1px 0 rgb(0 0 0 / 0.4); }
-.hold.advice-nobody, .hold.advice-chewing { background: #56406b; color: var(--cream); }
+.hold.advice-nobody, .hold.advice-chewing { background: var(--plum); color: var(--cream); }
 .hold.advice-too_thin { background: var(--cream); }
 .hold.advice-good { background: var(--mint); }
 .hold.advice-would_spoil, .hold.advice-about_to_burst { background: var(--chili); }

@@ -6,7 +6,7 @@ hgroup p { margin-top: 0.3rem; color: var(--muted-foreground); font-size: 0.9rem
 
 .basics { display: grid; grid-template-columns: repeat(3, 1fr); margin: 0; padding: 0; list-style: none; }
 .basics li { margin: 0; font-size: 0.85rem; text-align: center; }
-.basics li + li { border-left: 1px solid #56406b; }
+.basics li + li { border-left: 1px solid var(--plum); }
 .basics b { display: block; color: var(--mint); font-size: 1.1rem; line-height: 1.2; }
 
 fieldset { display: grid; gap: 0.35rem; margin: 0; padding: 0; border: 0; }
@@ -29,7 +29,7 @@ fieldset { display: grid; gap: 0.35rem; margin: 0; padding: 0; border: 0; }
 .choice strong { grid-area: 1 / 2; }
 .choice small { grid-area: 2 / 2 / 3 / 4; color: var(--muted-foreground); }
 
-.menu > :global(.week-offer) { padding-top: 0.5rem; border: solid #56406b; border-width: 1px 0 0; }
+.menu > :global(.week-offer) { padding-top: 0.5rem; border: solid var(--plum); border-width: 1px 0 0; }
 
 @media (min-width: 44rem) and (min-height: 42rem) {
   .catch { display: block; font-size: 0.95rem; }

@@ -1,5 +1,5 @@
 figure { margin: 0; }
-svg { display: block; width: 100%; height: 5rem; overflow: visible; border-bottom: 1px solid #56406b; }
+svg { display: block; width: 100%; height: 5rem; overflow: visible; border-bottom: 1px solid var(--plum); }
 
 path { fill: var(--crust); }
 

@@ -35,7 +35,7 @@ dl {
 
 dt { color: var(--muted-foreground); font-size: 0.72rem; font-weight: 400; line-height: 1.2; }
 dd { margin: 0; font-size: clamp(1rem, 4.4vw, 1.4rem); font-weight: 700; line-height: 1.2; }
-.sands { width: 75%; height: 3px; margin: 1px auto 0; border-radius: 2px; background: #56406b; }
+.sands { width: 75%; height: 3px; margin: 1px auto 0; border-radius: 2px; background: var(--plum); }
 .sands span { display: block; height: 100%; border-radius: inherit; background: var(--marigold); }
 .round dd { display: flex; justify-content: center; align-items: center; gap: 0.4rem; }
 .length { color: var(--marigold); animation: count 0.2s ease-out; }
