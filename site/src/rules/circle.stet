@@ -3,6 +3,7 @@ import ./bill { Bill }
 import ./customer { Customer, Service, is_asked_to_wait, is_given, is_skipped }
 import ./diary { bites_by, departures_of, tips_in }
 import ./due { farewell_due, happenings_due, is_attended }
+import ./gear { Gear }
 import ./happening { Happening }
 import ./people { Person, Standing }
 import ./shell { Shell, Time }
@@ -149,20 +150,20 @@ pub fn Circle.free_place(self, favorite: Place) -> Place? {
 pub fn Circle.join(
   edit self,
   person: Person,
+  standing: Standing,
+  gear: Gear,
   place: Place,
   now: Time,
-  standing: Standing = :stranger,
-  hears_radio: Bool = false,
 ) -> Event {
   require @places[place] is none
-  claim @places[place] == Customer(person, now, standing: standing, hears_radio: hears_radio)
+  claim @places[place] == Customer(person, standing, gear, now)
     and changes_only(old self, self, place)
   claim result == Event { at: now, place, person, what: :arrived }
 
   // A newcomer never takes the turn from someone who's waiting.
   claim if old @has_taker() { @turn == old @turn and @has_taker() }
 
-  @places[place] = Customer(person, now, standing: standing, hears_radio: hears_radio)
+  @places[place] = Customer(person, standing, gear, now)
   @turn = settled(@places, @turn)
   Event { at: now, place, person, what: :arrived }
 }

@@ -1,6 +1,10 @@
+fn step_up(edit circle: Circle, person: Person, place: Place, now: Time) {
+  _ = circle.join(person, :stranger, Gear {}, place, now)
+}
+
 fn circle_of(people: [(Person, Place)]) -> Circle {
   var circle = Circle()
-  for (person, place) in people { _ = circle.join(person, place, 0) }
+  for (person, place) in people { step_up(edit circle, person, place, 0) }
   circle
 }
 
@@ -18,8 +22,8 @@ test "turns go clockwise past the empty places, whoever came first" {
 
 test "a newcomer is served when the turn reaches their place, and no sooner" {
   var circle = circle_of([(:zoya, 1), (:imran, 4)])
-  _ = circle.join(:meena, 0, 0)
-  _ = circle.join(:bheem, 2, 0)
+  step_up(edit circle, :meena, 0, 0)
+  step_up(edit circle, :bheem, 2, 0)
   for person in [Person.zoya, :bheem, :imran, :meena] {
     expect serve_half(edit circle, 0) == person
   }
@@ -29,7 +33,7 @@ test "someone who has all of their plate gets no more turns" {
   var circle = circle_of([(:pinky, 2)])
   for _ in 0..3 { expect serve_half(edit circle, 0) == :pinky }
   expect not circle.has_taker()
-  _ = circle.join(:zoya, 5, 0)
+  step_up(edit circle, :zoya, 5, 0)
   expect circle.turn == 5
 }
 
@@ -38,7 +42,7 @@ test "someone who walks off pays for what they ate, and the turn moves on" {
   for _ in 0..3 { _ = serve_half(edit circle, 0) }
   _ = circle.advance(Service { now: 0 })
   _ = circle.advance(Service { now: 1950 })
-  _ = circle.join(:dadaji, 3, 2000)
+  step_up(edit circle, :dadaji, 3, 2000)
   _ = circle.advance(Service { now: 2600 })
   expect circle.turn == 0 and circle.bills.is_empty()
 
@@ -50,6 +54,6 @@ test "someone who walks off pays for what they ate, and the turn moves on" {
 test "a newcomer takes the next free place, if there is one" {
   var circle = circle_of([(:zoya, 4), (:imran, 5), (:meena, 0), (:lata, 2), (:golu, 3)])
   expect circle.free_place(4) == 1
-  _ = circle.join(:bheem, 1, 0)
+  step_up(edit circle, :bheem, 1, 0)
   expect circle.free_place(4) is none
 }

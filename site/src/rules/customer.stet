@@ -1,6 +1,7 @@
 // One person at the stall. A shell that's served to them waits in their bowl until their mouth is
 // free, and is then either eaten or has already collapsed.
 import ./due { farewell_due, happenings_due, is_up_to_date }
+import ./gear { Gear }
 import ./happening { Happening }
 import ./people { Kind, Person, Standing }
 import ./plate { Farewell, Plate, regular_tip }
@@ -48,18 +49,15 @@ pub type Customer {
   // Their deadline is too small to overflow.
   claim @gives_up_at <= latest_time + 21_500 * @plates
 
-pub fn Customer.new(
-  person: Person,
-  now: Time,
-  standing: Standing = :stranger,
-  hears_radio: Bool = false,
-) -> Customer {
+pub fn Customer.new(person: Person, standing: Standing, gear: Gear, now: Time) -> Customer {
   // They start with an empty mouth, and owe nothing.
   claim result.person == person and result.served == 0 and result.tip == 0
   claim result.plate == Plate {} and result.free_at == now and result.farewell is none
-  claim result.standing == standing and result.hears_radio == hears_radio
-  claim result.gives_up_at == now + person.kind.patience + (if hears_radio { 6500 } else { 5000 })
+  claim result.standing == standing and result.hears_radio == gear.has_radio
+  claim result.gives_up_at
+    == now + person.kind.patience + (if gear.has_radio { 6500 } else { 5000 })
 
+  hears_radio = gear.has_radio
   gives_up_at = now + patience_of(person.kind, hears_radio) + extra_patience
   Customer { person, standing, hears_radio, bit_at: now, free_at: now, gives_up_at }
 }

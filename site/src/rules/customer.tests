@@ -1,19 +1,22 @@
 import ./shell { Fill }
 
+// Steps up as the stall opens, to a stall that has bought nothing.
+pub fn stranger(person: Person) -> Customer { Customer(person, :stranger, Gear {}, 0) }
+
 fn serve(edit customer: Customer, fill: Fill, now: Int) -> List<Happening> {
   customer.receive(Shell { fill, filled_at: now })
   customer.advance(Service { now })
 }
 
 test "a shell is eaten at once by someone whose mouth is free" {
-  var zoya = Customer(:zoya, 0)
+  var zoya = stranger(:zoya)
   expect serve(edit zoya, 100, 1000) == [:ate(100)]
   expect zoya.is_chewing(4399) and not zoya.is_chewing(4400)
   expect zoya.eaten == 1 and zoya.shells_to_come() == 4
 }
 
 test "a light shell outlasts a mouthful that a fuller one doesn't" {
-  var zoya = Customer(:zoya, 0)
+  var zoya = stranger(:zoya)
   _ = serve(edit zoya, 100, 0)
   expect serve(edit zoya, 90, 1000) == []
   expect serve(edit zoya, 50, 1500) == []
@@ -24,7 +27,7 @@ test "a light shell outlasts a mouthful that a fuller one doesn't" {
 }
 
 test "a shell that collapses just as the mouth comes free isn't eaten, and is owed again" {
-  var zoya = Customer(:zoya, 0)
+  var zoya = stranger(:zoya)
   _ = serve(edit zoya, 100, 0)
   _ = serve(edit zoya, 100, 2800)
   expect zoya.advance(Service { now: 3400 }) == [:mishap(:soggy)]
@@ -32,12 +35,12 @@ test "a shell that collapses just as the mouth comes free isn't eaten, and is ow
 }
 
 test "a newcomer waits five seconds longer than someone who has started" {
-  var imran = Customer(:imran, 0)
+  var imran = stranger(:imran)
   expect imran.advance(Service { now: 8399 }) == []
   expect imran.advance(Service { now: 8400 }) == [:mishap(:walked_off)]
   expect imran.farewell == :fed_up
 
-  var priya = Customer(:priya, 0)
+  var priya = stranger(:priya)
   _ = serve(edit priya, 100, 0)
   expect priya.advance(Service { now: 6399 }) == []
   expect priya.advance(Service { now: 6400, is_pouring: true }) == []
@@ -45,14 +48,14 @@ test "a newcomer waits five seconds longer than someone who has started" {
 }
 
 test "a skip offends only someone who has been ready for half a second" {
-  var zoya = Customer(:zoya, 0)
+  var zoya = stranger(:zoya)
   _ = serve(edit zoya, 100, 0)
   expect zoya.skip(3899) == :skipped and zoya.plate.mishaps == 0
   expect zoya.skip(3900) == :mishap(:snubbed) and zoya.plate.mishaps == 1
 }
 
 test "a good plate gets a tip and another order, and a thin one gets neither" {
-  var pinky = Customer(:pinky, 0)
+  var pinky = stranger(:pinky)
   for now in [0, 6000, 12_000] { _ = serve(edit pinky, 100, now) }
   expect pinky.advance(Service { now: 17_999 }) == []
   expect pinky.advance(Service { now: 18_000, tip_rate: 3 }) == [:finished(:another, 18)]

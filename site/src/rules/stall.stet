@@ -71,7 +71,7 @@ pub fn Stall.new(evening: Evening, guests: List<Guest>, gear: Gear = Gear {}) ->
 
 // This guest, as they step up to a stall that has this gear.
 spec fn newcomer(guest: Guest, now: Time, gear: Gear) -> Customer {
-  Customer(guest.person, now, standing: guest.standing, hears_radio: gear.has_radio)
+  Customer(guest.person, guest.standing, gear, now)
 }
 
 pub fn Stall.is_open(self) -> Bool { is_open_at(@now) }
@@ -358,8 +358,7 @@ fn Stall.admit_guest(edit self) {
   if @circle.headcount() >= @evening.circle_size { return }
   place = @circle.free_place(@to_come[0].favorite) else return
   guest = @to_come.remove(0)
-  arrival =
-    @circle.join(guest.person, place, @now, standing: guest.standing, hears_radio: @gear.has_radio)
+  arrival = @circle.join(guest.person, guest.standing, @gear, place, @now)
   note(arrival, edit @diary, edit @round)
 }
 

@@ -1,8 +1,6 @@
-import ./customer { Customer }
+import ./customer { stranger }
 
-pub fn bill_for(person: Person, farewell: Farewell) -> Bill {
-  Bill.of(Customer(person, 0), farewell)
-}
+pub fn bill_for(person: Person, farewell: Farewell) -> Bill { Bill.of(stranger(person), farewell) }
 
 // Week 1, after these evenings' takings, none of which earned a star.
 pub fn week_after(takings: [u32], number: Int = 1) -> Week {
