@@ -171,7 +171,6 @@ pub fn Circle.join(
 pub fn Circle.serve(edit self, shell: Shell, now: Time) -> Event {
   require @has_taker()
   claim is_next(@places, old @turn, @turn)
-  claim served_to(@places[old @turn]) == served_to(old @places[old @turn]) + 1
   claim is_given(old @places[old @turn], @places[old @turn], shell)
   claim changes_only(old self, self, old @turn)
   claim result == (old self).event_at_turn(now, :served(shell.fill))

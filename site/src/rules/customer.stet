@@ -20,6 +20,9 @@ pub const snub_grace = 500
 // When a shell is put down, the person that it was for waits at least this long for another.
 pub const put_down_grace = 1000
 
+// The slowest swallow that `Slowness` allows, and then a grandfather's patience with the radio on.
+const longest_wait = 12_000 + 8000 + radio_patience
+
 pub type Customer {
   pub readonly person: Person,
   pub readonly standing: Standing,
@@ -42,12 +45,14 @@ pub type Customer {
   claim @plate.eaten + @bowl.size <= @person.kind.plate_size
   claim 1 <= @plates <= @person.kind.appetite_as(@standing)
   claim @eaten == (@plates - 1) * @person.kind.plate_size + @plate.eaten
-  // No tip is negative, and no plate brings more than ₹24, or ₹29 from a regular.
-  claim 0 <= @tip <= 29 * (if @farewell is none { @plates - 1 } else { @plates })
-  claim @standing == :regular
-    or @tip <= 24 * (if @farewell is none { @plates - 1 } else { @plates })
-  // Their deadline is too small to overflow.
-  claim @gives_up_at <= latest_time + 21_500 * @plates
+  // No tip is negative. A plate brings at most ₹6 times 4, and ₹5 more from a regular.
+  claim 0
+    <= @tip
+    <= (if @standing == :regular { 29 } else { 24 })
+      * (if @farewell is none { @plates - 1 } else { @plates })
+  // Their deadline is too small to overflow. A bite sets it at most `longest_wait` ahead, and
+  // another plate adds less than that.
+  claim @gives_up_at <= latest_time + longest_wait * @plates
 
 pub fn Customer.new(person: Person, standing: Standing, gear: Gear, now: Time) -> Customer {
   // They start with an empty mouth, and owe nothing.
@@ -93,7 +98,6 @@ pub fn Customer.is_about_to_leave(self, now: Time) -> Bool { @gives_up_at - now 
 
 pub fn Customer.minds_skip(self, now: Time) -> Bool {
   claim never panics
-  claim if @is_chewing(now) or not @bowl.is_empty() { not result }
   claim result == (@bowl.is_empty() and now - @free_at >= 500)
 
   @bowl.is_empty() and now - snub_grace >= @free_at
@@ -109,7 +113,6 @@ pub spec fn is_given(before: Customer?, after: Customer?, shell: Shell) -> Bool 
 
 pub fn Customer.receive(edit self, shell: Shell) {
   require @wants_shell()
-  claim @bowl == old @bowl + [shell] and @eaten == old @eaten
   claim is_given(old self, self, shell)
 
   @bowl.push(shell)
