@@ -45,14 +45,16 @@ pub type Customer {
   claim @plate.eaten + @bowl.size <= @person.kind.plate_size
   claim 1 <= @plates <= @person.kind.appetite_as(@standing)
   claim @eaten == (@plates - 1) * @person.kind.plate_size + @plate.eaten
-  // No tip is negative. A plate brings at most ₹6 times 4, and ₹5 more from a regular.
-  claim 0
-    <= @tip
-    <= (if @standing == :regular { 29 } else { 24 })
-      * (if @farewell is none { @plates - 1 } else { @plates })
+  // No tip is negative, and only a finished plate brings one.
+  claim 0 <= @tip <= top_tip(@standing) * (if @farewell is none { @plates - 1 } else { @plates })
   // Their deadline is too small to overflow. A bite sets it at most `longest_wait` ahead, and
   // another plate adds less than that.
   claim @gives_up_at <= latest_time + longest_wait * @plates
+
+// The most that one plate brings is ₹6 times 4, and ₹5 more from a regular.
+spec fn top_tip(standing: Standing) -> Int {
+  if standing == :regular { 29 } else { 24 }
+}
 
 pub fn Customer.new(person: Person, standing: Standing, gear: Gear, now: Time) -> Customer {
   // They start with an empty mouth, and owe nothing.
