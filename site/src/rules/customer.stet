@@ -21,7 +21,7 @@ pub const snub_grace = 500
 pub const put_down_grace = 1000
 
 // The slowest swallow that `Slowness` allows, and then a grandfather's patience with the radio on.
-const longest_wait = 12_000 + 8000 + radio_patience
+const longest_wait = 12_000 + 8000 + 1500
 
 pub type Customer {
   pub readonly person: Person,
